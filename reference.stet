@@ -1,0 +1,64 @@
+import ./numbers { InvalidNumber, check_positive }
+
+// What a reference measures. Power goes as the square of amplitude, so ten times the amplitude is
+// twice as many decibels as ten times the power.
+pub table Quantity | decibels_per_decade: F64 {
+  power            | 10.0
+  amplitude        | 20.0
+}
+
+// What 0 dB stands for, such as a power of 0.001 W.
+pub type Reference {
+  pub readonly quantity: Quantity,
+  pub readonly size: F64,
+  // Units are compared by their spelling, so put a prefix such as milli in the size.
+  pub readonly unit: Text,
+  // The name of the frequency weighting that its levels have had, such as "A".
+  pub readonly weighting: Text?,
+  // What's printed after a level's number, such as "dBm".
+  symbol: Text?,
+}
+
+Reference is Equal
+
+Reference is Shown {
+  fn text(self) -> Text {
+    name = @symbol else "dB re {@size} {@unit} ({@quantity})"
+    if @weighting is some(weighting) { "{name}, {weighting}-weighted" } else { name }
+  }
+}
+
+pub data Incompatible { expected: Reference, found: Reference }
+
+Incompatible is Shown {
+  fn text(self) -> Text { "a level in {@found} can't be used as one in {@expected}" }
+}
+
+pub data AlreadyWeighted { weighting: Text }
+
+AlreadyWeighted is Shown {
+  fn text(self) -> Text { "the levels are already {@weighting}-weighted" }
+}
+
+// Declares a reference, as in `Reference(:power, 0.001, "W", symbol: "dBm")`.
+pub fn Reference.new(
+  quantity: Quantity,
+  size: F64,
+  unit: Str,
+  take symbol: Text? = none,
+) -> Reference fails InvalidNumber {
+  check_positive("size for a reference", size)
+  Reference { quantity, size, unit, weighting: none, symbol }
+}
+
+// Returns the reference for levels that have had a frequency weighting, such as a meter's readings
+// in dB(A). They only combine with levels whose weighting has the same name.
+pub fn Reference.weighted(self, name: Str) -> Reference fails AlreadyWeighted {
+  if @weighting is some(weighting) { fail AlreadyWeighted { weighting } }
+  Reference { ..self, weighting: name }
+}
+
+// Whether the two measure the same thing, so that they differ at most by a number of decibels.
+pub fn Reference.is_compatible(self, other: Reference) -> Bool {
+  @quantity == other.quantity and @unit == other.unit and @weighting == other.weighting
+}
