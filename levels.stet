@@ -7,16 +7,20 @@ pub module
 must only panic explicitly
 
 import ./gain
+import ./level
 import ./numbers
 import ./reference
 
 pub type Gain = gain.Gain
 pub type Quantity = reference.Quantity
 pub type Reference = reference.Reference
+pub type Level = level.Level
+pub type Reading = level.Reading
 
 // The failures.
 pub type InvalidNumber = numbers.InvalidNumber
 pub type OutOfRange = numbers.OutOfRange
+pub type NoNumber = level.NoNumber
 pub type Incompatible = reference.Incompatible
 pub type AlreadyWeighted = reference.AlreadyWeighted
 

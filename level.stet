@@ -1,0 +1,108 @@
+import ./decibels { Decibels }
+import ./gain { Gain }
+import ./magnitude { Magnitude }
+import ./numbers { InvalidNumber, OutOfRange, check_positive, power_of_ten }
+import ./reference { Reference }
+
+// An absolute level, which is silence, a known number of decibels or an upper bound.
+// `==` compares how two levels are written, so 30 dBm isn't equal to 0 dBW.
+pub type Level { pub readonly reference: Reference, internal magnitude: Magnitude }
+
+Level is Equal
+
+// A level's number, in decibels from its reference.
+pub type Reading = silence | known(F64) | at_most(F64)
+
+// Why a level has no number to give.
+pub type NoNumber = silence | upper_bound
+
+NoNumber is Shown {
+  fn text(self) -> Text {
+    match self {
+      :silence => "silence has no finite number of decibels"
+      :upper_bound => "only an upper bound on the level is known"
+    }
+  }
+}
+
+// A bound is rounded up, so that what's printed is still a bound.
+Level is Shown {
+  fn text(self) -> Text {
+    match @magnitude {
+      :silence => "silence"
+      :known(decibels) => "{decibels.whole} {@reference}"
+      :at_most(decibels) => "at most {decibels.rounded_up()} {@reference}"
+    }
+  }
+}
+
+// Makes a known level, as in `Level(60.0, spl)`. Minus infinity is silence.
+pub fn Level.new(decibels: F64, take reference: Reference) -> Level
+    fails InvalidNumber | OutOfRange {
+  if decibels == -F64.infinity() { return Level.silence(reference) }
+  if not decibels.is_finite() { fail InvalidNumber { what: "level", value: decibels } }
+  Level { reference, magnitude: :known(Decibels(decibels)) }
+}
+
+pub fn Level.silence(take reference: Reference) -> Level {
+  Level { reference, magnitude: :silence }
+}
+
+// Makes an upper bound, such as for a reading that's below a meter's range.
+pub fn Level.at_most(decibels: F64, take reference: Reference) -> Level
+    fails InvalidNumber | OutOfRange {
+  level = Level(decibels, reference)
+  Level { ..level, magnitude: level.magnitude.as_bound() }
+}
+
+// Makes a level from a power or an RMS amplitude, in the reference's unit. Zero is silence.
+pub fn Level.from_linear(value: F64, take reference: Reference) -> Level
+    fails InvalidNumber | OutOfRange {
+  if value == 0.0 { return Level.silence(reference) }
+  check_positive(reference.quantity.name, value)
+  decades = value.log10() - reference.size.log10()
+  Level(decades * reference.quantity.decibels_per_decade, reference)
+}
+
+pub fn Level.is_silent(self) -> Bool { @magnitude is :silence }
+
+pub fn Level.is_upper_bound(self) -> Bool { @magnitude is :at_most(_) }
+
+// This is the only way to get an upper bound's number, so a caller can't overlook that it's one.
+pub fn Level.reading(self) -> Reading {
+  match @magnitude {
+    :silence => :silence
+    :known(decibels) => :known(decibels.value())
+    :at_most(decibels) => :at_most(decibels.value())
+  }
+}
+
+// Returns the level in decibels from its reference. Silence is minus infinity.
+pub fn Level.decibels(self) -> F64 fails NoNumber {
+  claim fails == @is_upper_bound()
+
+  match @reading() {
+    :silence => -F64.infinity()
+    :known(decibels) => decibels
+    :at_most(_) => fail NoNumber.upper_bound
+  }
+}
+
+// Returns the power or the RMS amplitude, in the reference's unit. Silence is zero.
+pub fn Level.linear(self) -> F64 fails NoNumber | OutOfRange {
+  claim if @is_upper_bound() { fails NoNumber }
+
+  if @is_silent() { return 0.0 }
+  power_of_ten(@decibels() / @reference.quantity.decibels_per_decade + @reference.size.log10())
+}
+
+// Returns the level after a gain or a loss. The opposite gain gives back exactly this level.
+pub fn Level.apply(self, gain: Gain) -> Level fails OutOfRange {
+  claim if succeeds {
+    identical(result.reference, @reference)
+      and result.is_silent() == @is_silent()
+      and result.is_upper_bound() == @is_upper_bound()
+  }
+
+  Level { reference: @reference, magnitude: @magnitude.apply(gain) }
+}
