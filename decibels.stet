@@ -25,3 +25,20 @@ pub fn Decibels.apply(self, gain: Gain) -> Decibels fails OutOfRange {
   sum = gain.checked_add(@whole) else fail OutOfRange {}
   Decibels { whole: Whole.of(sum) else fail OutOfRange {}, rest: @rest }
 }
+
+// Adds a number that needn't be whole hundredths. If it is, nothing is rounded.
+pub fn Decibels.shifted(self, offset: F64) -> Decibels fails OutOfRange {
+  step = Decibels(offset)
+  if step.rest == 0.0 { return @apply(step.whole) }
+  Decibels(@rest + step.rest).apply(@whole + step.whole)
+}
+
+// Returns the difference. The whole parts are subtracted exactly, so 63.1 is just 3 above 60.1.
+pub fn Decibels.minus(self, other: Decibels) -> F64 {
+  F64(@whole - other.whole) + (@rest - other.rest)
+}
+
+// Returns the difference, to the nearest hundredth.
+pub fn Decibels.gain_over(self, other: Decibels) -> Gain fails OutOfRange {
+  @whole - other.whole + Decibels(@rest - other.rest).whole
+}

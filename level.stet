@@ -2,7 +2,7 @@ import ./decibels { Decibels }
 import ./gain { Gain }
 import ./magnitude { Magnitude }
 import ./numbers { InvalidNumber, OutOfRange, check_positive, power_of_ten }
-import ./reference { Reference }
+import ./reference { Incompatible, Reference }
 
 // An absolute level, which is silence, a known number of decibels or an upper bound.
 // `==` compares how two levels are written, so 30 dBm isn't equal to 0 dBW.
@@ -105,4 +105,42 @@ pub fn Level.apply(self, gain: Gain) -> Level fails OutOfRange {
   }
 
   Level { reference: @reference, magnitude: @magnitude.apply(gain) }
+}
+
+// Returns the same physical level in another reference, so 30 dBm becomes 0 dBW.
+pub fn Level.relative_to(self, take reference: Reference) -> Level fails Incompatible | OutOfRange {
+  claim (fails Incompatible) == not @reference.is_compatible(old reference)
+  claim if succeeds {
+    identical(result.reference, old reference)
+      and result.is_silent() == @is_silent()
+      and result.is_upper_bound() == @is_upper_bound()
+  }
+
+  Level { magnitude: @magnitude_in(reference), reference }
+}
+
+// Whatever uses two levels together gets the second from here, which is what checks its reference.
+internal fn Level.magnitude_in(self, reference: Reference) -> Magnitude
+    fails Incompatible | OutOfRange {
+  @magnitude.shifted(@reference.offset_to(reference))
+}
+
+// Returns the nearest gain that takes the other level to this one, such as a signal-to-noise ratio.
+pub fn Level.gain_over(self, other: Level) -> Gain fails Incompatible | NoNumber | OutOfRange {
+  claim (fails Incompatible) == not @reference.is_compatible(other.reference)
+  claim if @is_upper_bound() or other.is_upper_bound() { fails }
+
+  match (@magnitude, other.magnitude_in(@reference)) {
+    (:known(to), :known(from)) => to.gain_over(from)
+    (:silence, _) | (_, :silence) => fail NoNumber.silence
+    (:at_most(_), _) | (_, :at_most(_)) => fail NoNumber.upper_bound
+  }
+}
+
+// Whether this level is higher than another, such as a limit. It fails if an upper bound leaves
+// that open.
+pub fn Level.is_above(self, other: Level) -> Bool fails Incompatible | NoNumber | OutOfRange {
+  claim (fails Incompatible) == not @reference.is_compatible(other.reference)
+
+  @magnitude.is_above(other.magnitude_in(@reference)) else fail NoNumber.upper_bound
 }

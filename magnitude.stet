@@ -22,3 +22,29 @@ pub fn Magnitude.as_bound(self) -> Magnitude {
     :known(decibels) | :at_most(decibels) => :at_most(decibels)
   }
 }
+
+pub fn Magnitude.shifted(self, offset: F64) -> Magnitude fails OutOfRange {
+  match self {
+    :silence => :silence
+    :known(decibels) => :known(decibels.shifted(offset))
+    :at_most(decibels) => :at_most(decibels.shifted(offset))
+  }
+}
+
+// Returns the most that the value can be, or none for silence.
+pub fn Magnitude.ceiling(self) -> Decibels? {
+  match self {
+    :silence => none
+    :known(decibels) | :at_most(decibels) => decibels
+  }
+}
+
+// Returns none if the answer depends on where a value lies under its bound.
+pub fn Magnitude.is_above(self, other: Magnitude) -> Bool? {
+  own = @ceiling() else return false
+  if other.ceiling() is some(limit) and own.minus(limit) <= 0.0 {
+    return if other is :known(_) { false } else { none }
+  }
+
+  if self is :known(_) { true } else { none }
+}

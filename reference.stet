@@ -62,3 +62,10 @@ pub fn Reference.weighted(self, name: Str) -> Reference fails AlreadyWeighted {
 pub fn Reference.is_compatible(self, other: Reference) -> Bool {
   @quantity == other.quantity and @unit == other.unit and @weighting == other.weighting
 }
+
+// Returns what to add to a level in this reference to have it in the other.
+internal fn Reference.offset_to(self, other: Reference) -> F64 fails Incompatible {
+  if not @is_compatible(other) { fail Incompatible { expected: other, found: self } }
+  if @size == other.size { return 0.0 }
+  @quantity.decibels_per_decade * (@size.log10() - other.size.log10())
+}

@@ -1,0 +1,71 @@
+import levels { Gain, Incompatible, Level, Reference, dba, dbc, dbm, dbu, dbv, dbw, spl }
+
+test "the usual conversions" {
+  expect Level(30.0, dbm).relative_to(dbw) == Level(0.0, dbw)
+  expect Level(0.0, dbv).relative_to(levels.db_microvolt) == Level(120.0, levels.db_microvolt)
+  expect Level(0.0, dbm).relative_to(levels.sound_power) == Level(90.0, levels.sound_power)
+  expect "{Level(4.0, dbu).relative_to(dbv)}" == "1.78 dBV"
+  expect "{Level(60.0, spl).relative_to(Reference(:amplitude, 1e-6, "Pa", "dB"))}" == "86.02 dB"
+}
+
+test "a change of reference keeps the physical value" (value: u32, from: u32, to: u32) {
+  quantity = each(levels.Quantity.all)
+  linear = F64(value) / 1e4
+  level = Level.from_linear(linear, Reference(quantity, (F64(from) + 1.0) / 1e6, "V"))
+  moved = level.relative_to(Reference(quantity, (F64(to) + 1.0) / 1e6, "V"))
+  expect moved.linear().is_near(linear, linear * 1e-12)
+}
+
+test "silence and bounds keep their kind in another reference" {
+  expect Level.silence(dbm).relative_to(dbw) == Level.silence(dbw)
+  expect Level.at_most(10.0, dbm).relative_to(dbw) == Level.at_most(-20.0, dbw)
+}
+
+test "incompatible levels aren't converted or compared, even if they're silent" {
+  (ours, theirs) = each((dbm, dbv), (spl, dba), (dba, dbc), (dbv, Reference(:power, 1.0, "V")))
+  level = Level(10.0, ours)
+  other = Level(each(10.0, -F64.infinity()), theirs)
+  expect other.relative_to(ours) fails Incompatible { .. }
+  expect level.gain_over(other) fails Incompatible { .. }
+  expect level.is_above(other) fails Incompatible { .. }
+}
+
+test "two levels differ by a gain" {
+  expect Level(0.0, dbw).gain_over(Level(-3.5, dbm)) == 33.5
+  expect Level(1.004, dbm).gain_over(Level(-0.004, dbm)) == 1.01
+  expect Level(0.0, dbm).gain_over(Level.silence(dbm)) fails :silence
+  expect Level(0.0, dbm).gain_over(Level.at_most(-90.0, dbm)) fails :upper_bound
+}
+
+test "the gain that was applied can be read back" (thousandths: i32, hundredths: i32) {
+  level = Level(F64(thousandths) / 1000.0, spl)
+  expect level.apply(Gain.units(hundredths)).gain_over(level) == Gain.units(hundredths)
+}
+
+// The values that a level could have, of a few that are enough to tell every case apart.
+fn possible_values(level: Level) -> List<F64> {
+  match level.reading() {
+    :silence => [-F64.infinity()]
+    :known(decibels) => [decibels]
+    :at_most(decibels) => [-F64.infinity(), decibels]
+  }
+}
+
+test "a comparison answers exactly when every possible value agrees" {
+  samples = [-F64.infinity(), 10.0, 10.001, 20.0].flat_map(
+    decibels => List.filled(1, Level(decibels, spl)) + [Level.at_most(decibels, spl)]
+  )
+  left = samples[each(0..8)]
+  right = samples[each(0..8)]
+  answers = possible_values(left).flat_map(a => possible_values(right).map(b => a > b))
+  if answers.has(true) and answers.has(false) {
+    expect left.is_above(right) fails :upper_bound
+  } else {
+    expect left.is_above(right) == answers[0]
+  }
+}
+
+test "a comparison converts the reference" {
+  expect Level(1.0, dbw).is_above(Level(30.0, dbm))
+  expect not Level(30.0, dbm).is_above(Level(0.0, dbw))
+}
