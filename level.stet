@@ -1,6 +1,6 @@
 import ./decibels { Decibels }
 import ./gain { Gain }
-import ./magnitude { Magnitude }
+import ./magnitude { Magnitude, power_sum }
 import ./numbers { InvalidNumber, OutOfRange, check_positive, power_of_ten }
 import ./reference { Incompatible, Reference }
 
@@ -143,4 +143,35 @@ pub fn Level.is_above(self, other: Level) -> Bool fails Incompatible | NoNumber 
   claim (fails Incompatible) == not @reference.is_compatible(other.reference)
 
   @magnitude.is_above(other.magnitude_in(@reference)) else fail NoNumber.upper_bound
+}
+
+// Combines unrelated sources, whose powers add, so two at 60 dB make 63.01. That's so whether the
+// reference measures power or amplitude. No sources at all make silence.
+pub fn Level.independent_sum(sources: [Level], take reference: Reference) -> Level
+    fails Incompatible | OutOfRange {
+  spec are_compatible = sources.all(source => source.reference.is_compatible(old reference))
+
+  claim if not are_compatible { fails }
+  claim if fails Incompatible(_) { not are_compatible }
+  claim if succeeds {
+    identical(result.reference, old reference)
+      and result.is_silent() == sources.all(source => source.is_silent())
+      and result.is_upper_bound() == sources.any(source => source.is_upper_bound())
+  }
+
+  Level { magnitude: power_sum(sources.map(source => source.magnitude_in(reference))), reference }
+}
+
+// Combines this source with an unrelated one. The result has this level's reference.
+pub fn Level.plus_independent(self, other: Level) -> Level fails Incompatible | OutOfRange {
+  claim (fails Incompatible) == not @reference.is_compatible(other.reference)
+  claim if succeeds {
+    result.is_silent() == (@is_silent() and other.is_silent())
+      and result.is_upper_bound() == (@is_upper_bound() or other.is_upper_bound())
+  }
+
+  Level {
+    reference: @reference,
+    magnitude: power_sum([@magnitude, other.magnitude_in(@reference)]),
+  }
 }

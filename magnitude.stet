@@ -1,5 +1,6 @@
 // The arithmetic of levels. Everything here takes its inputs to be in the same reference.
 
+import math
 import ./decibels { Decibels }
 import ./gain { Gain }
 import ./numbers { OutOfRange }
@@ -47,4 +48,36 @@ pub fn Magnitude.is_above(self, other: Magnitude) -> Bool? {
   }
 
   if self is :known(_) { true } else { none }
+}
+
+// Returns the highest value or bound, or none if they're all silent.
+pub fn highest(parts: [Magnitude]) -> Decibels? {
+  claim (result is none) == parts.all(part => part is :silence)
+
+  var top: Decibels? = none
+  for part in parts {
+    decibels = part.ceiling() else continue
+    if top is some(so_far) and decibels.minus(so_far) <= 0.0 { continue }
+    top = decibels
+  }
+
+  top
+}
+
+// Adds by power. Each power is taken as a fraction of the highest, so none can overflow, and their
+// sum is rounded once, so their order doesn't matter.
+pub fn power_sum(parts: [Magnitude]) -> Magnitude fails OutOfRange {
+  claim if succeeds {
+    (result is :silence) == parts.all(part => part is :silence)
+      and (result is :at_most(_)) == parts.any(part => part is :at_most(_))
+  }
+
+  top = highest(parts) else return :silence
+  var power = math.ExactSum.new()
+  for part in parts {
+    if part.ceiling() is some(decibels) { power.add(F64(10.0).pow(decibels.minus(top) / 10.0)) }
+  }
+
+  sum = top.shifted(10.0 * power.value().log10())
+  if parts.any(part => part is :at_most(_)) { :at_most(sum) } else { :known(sum) }
 }

@@ -1,0 +1,66 @@
+import levels { Incompatible, Level, dba, dbm, dbv, dbw, spl }
+import ./helpers { Thousandths, decibels_of, decibels_of_power, power_of }
+
+test "two independent sources at 60 dB make about 63, for power and for amplitude" {
+  source = Level(60.0, each(spl, dbm))
+  expect source.plus_independent(source).decibels().is_near(63.0103, 1e-4)
+}
+
+test "independent powers add, and independent amplitudes add by their squares" {
+  expect Level.from_linear(3.0, dbw)
+    .plus_independent(Level.from_linear(4.0, dbm))
+    .linear()
+    .is_near(7.0, 1e-12)
+  expect Level.from_linear(3.0, dbv)
+    .plus_independent(Level.from_linear(4.0, levels.dbu))
+    .linear()
+    .is_near(5.0, 1e-12)
+}
+
+test "the sum agrees with adding plain powers" (first: Thousandths, rest: List<Thousandths>) {
+  numbers = (rest + [first]).map(n => decibels_of(n))
+  sources = numbers.map(decibels => Level(decibels, spl))
+  sum = Level.independent_sum(sources, spl)
+  expect sum.decibels().is_near(decibels_of_power(numbers.sum(n => power_of(n))), 1e-10)
+  expect sources.all(source => not source.is_above(sum))
+  expect Level.independent_sum(sources.reversed(), spl) == sum
+}
+
+test "adding silence changes nothing" (thousandths: Thousandths) {
+  level = Level(decibels_of(thousandths), spl)
+  silence = Level.silence(spl)
+  expect level.plus_independent(silence) == level
+  expect silence.plus_independent(level) == level
+}
+
+test "no sources, or only silent ones, make silence" {
+  silence = Level.silence(spl)
+  expect Level.independent_sum([], spl) == silence
+  expect silence.plus_independent(silence) == silence
+}
+
+test "faint sources aren't lost when they're added one at a time" {
+  // Each adds less than a hundredth of a decibel.
+  var sum = Level(60.0, spl)
+  for _ in 0..10_000 { sum = sum.plus_independent(Level(20.0, spl)) }
+  expect sum.decibels().is_near(63.010299956639812, 1e-10)
+}
+
+test "levels whose powers wouldn't fit in a float still add" {
+  decibels = each(5000.0, -5000.0)
+  source = Level(decibels, dbm)
+  expect source.plus_independent(source).decibels().is_near(decibels + 3.0103, 1e-4)
+  expect Level(1e13, dbm).plus_independent(Level(-1e13, dbm)) == Level(1e13, dbm)
+}
+
+test "a sum that includes an upper bound is one" {
+  expect "{Level(60.0, spl).plus_independent(Level.at_most(60.0, spl))}" == "at most 63.02 dB SPL"
+}
+
+test "incompatible sources don't add, even if they're silent" {
+  level = Level(60.0, spl)
+  other = Level(each(60.0, -F64.infinity()), each(dba, dbm, dbv))
+  expect level.plus_independent(other) fails Incompatible { .. }
+  expect Level.independent_sum([level, other], spl) fails Incompatible { .. }
+  expect Level.independent_sum([other], spl) fails Incompatible { .. }
+}
