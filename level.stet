@@ -2,6 +2,7 @@ import ./decibels { Decibels }
 import ./gain { Gain }
 import ./magnitude { Magnitude, power_sum }
 import ./numbers { InvalidNumber, OutOfRange, check_positive, power_of_ten }
+import ./phase
 import ./reference { Incompatible, Reference }
 
 // An absolute level, which is silence, a known number of decibels or an upper bound.
@@ -174,4 +175,44 @@ pub fn Level.plus_independent(self, other: Level) -> Level fails Incompatible | 
     reference: @reference,
     magnitude: power_sum([@magnitude, other.magnitude_in(@reference)]),
   }
+}
+
+// A source at a known phase. The sources in one sum have to be at the same frequency.
+pub data Phasor { level: Level, degrees: F64 }
+
+// Combines sources whose amplitudes add, so two at 60 dB make 66.02 in phase and silence in
+// opposite phase. If the reference measures power, an amplitude is the square root of a power.
+pub fn Level.coherent_sum(sources: [Phasor], take reference: Reference) -> Level
+    fails Incompatible | InvalidNumber | OutOfRange {
+  spec are_compatible = sources.all(source => source.level.reference.is_compatible(old reference))
+
+  claim if not are_compatible { fails }
+  claim if fails Incompatible(_) { not are_compatible }
+  claim if succeeds {
+    identical(result.reference, old reference)
+      and result.is_upper_bound() == sources.any(source => source.level.is_upper_bound())
+  }
+
+  parts = sources.map(source => source.level.part_in(reference, source.degrees))
+  Level { reference, magnitude: phase.amplitude_sum(parts) }
+}
+
+// Combines this source with one that's some degrees ahead of it or behind it. The result has this
+// level's reference.
+pub fn Level.plus_coherent(self, other: Level, degrees: F64) -> Level
+    fails Incompatible | InvalidNumber | OutOfRange {
+  claim (fails Incompatible) == not @reference.is_compatible(other.reference)
+  claim if succeeds {
+    result.is_upper_bound() == (@is_upper_bound() or other.is_upper_bound())
+  }
+
+  parts = [phase.Part { magnitude: @magnitude, degrees: 0.0 }, other.part_in(@reference, degrees)]
+  Level { reference: @reference, magnitude: phase.amplitude_sum(parts) }
+}
+
+fn Level.part_in(self, reference: Reference, degrees: F64) -> phase.Part
+    fails Incompatible | InvalidNumber | OutOfRange {
+  magnitude = @magnitude_in(reference)
+  if not degrees.is_finite() { fail InvalidNumber { what: "phase", value: degrees } }
+  phase.Part { magnitude, degrees }
 }

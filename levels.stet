@@ -16,6 +16,7 @@ pub type Quantity = reference.Quantity
 pub type Reference = reference.Reference
 pub type Level = level.Level
 pub type Reading = level.Reading
+pub type Phasor = level.Phasor
 
 // The failures.
 pub type InvalidNumber = numbers.InvalidNumber

@@ -1,0 +1,60 @@
+// The arithmetic of sources whose phases are known.
+
+import math
+import ./decibels { Decibels }
+import ./magnitude { Magnitude }
+import ./numbers { OutOfRange }
+
+// What's left of a cancellation is only trusted if it's more than this fraction of the amplitudes
+// that went in, which is 240 dB down. Rounding alone leaves up to about a hundredth of that.
+const rounding_noise = 1e-12
+
+pub data Part { magnitude: Magnitude, degrees: F64 }
+
+data Wave { decibels: Decibels, degrees: F64 }
+
+// Adds by amplitude and phase. Each phase has to be finite.
+pub fn amplitude_sum(parts: [Part]) -> Magnitude fails OutOfRange {
+  claim if succeeds {
+    (result is :at_most(_)) == parts.any(part => part.magnitude is :at_most(_))
+  }
+
+  claim if parts.all(part => part.magnitude is :silence) { succeeds and result is :silence }
+
+  var known = List<Wave>(), worst_case = List<Wave>()
+  for part in parts {
+    match part.magnitude {
+      :silence => {}
+      :known(decibels) => known.push(Wave { decibels, degrees: part.degrees.floor_mod(360.0) })
+      :at_most(decibels) => worst_case.push(Wave { decibels, degrees: 0.0 })
+    }
+  }
+
+  known_sum = superpose(known)
+  if worst_case.is_empty() {
+    return if known_sum is some(sum) { :known(sum) } else { :silence }
+  }
+
+  // A source that's only bounded can't be counted on to cancel anything, so it's taken to be in
+  // phase with the rest.
+  if known_sum is some(decibels) { worst_case.push(Wave { decibels, degrees: 0.0 }) }
+  :at_most(superpose(worst_case) else panic("waves that are all in phase don't cancel"))
+}
+
+// Returns none if there are no waves, or they cancel.
+fn superpose(waves: [Wave]) -> Decibels? fails OutOfRange {
+  // Measuring from the highest wave rules out overflow, and leaves a lone wave exactly as it was.
+  top = try waves.max_by(wave => wave.decibels.value())
+  var in_phase = math.ExactSum.new(), quadrature = math.ExactSum.new(), gross = 0.0
+  for wave in waves {
+    amplitude = F64(10.0).pow(wave.decibels.minus(top.decibels) / 20.0)
+    angle = (wave.degrees - top.degrees).to_radians()
+    in_phase.add(amplitude * angle.cos())
+    quadrature.add(amplitude * angle.sin())
+    gross += amplitude
+  }
+
+  net = in_phase.value().hypot(quadrature.value())
+  if net <= gross * rounding_noise { return none }
+  top.decibels.shifted(20.0 * net.log10())
+}

@@ -1,0 +1,81 @@
+import levels { Incompatible, InvalidNumber, Level, Phasor, dba, dbm, dbv, dbw, spl }
+import ./helpers { Thousandths, decibels_of, power_of }
+
+test "two sources at 60 dB, at each phase" {
+  source = Level(60.0, each(spl, dbm))
+  (degrees, expected) = each((0.0, 66.0206), (90.0, 63.0103), (-120.0, 60.0), (720.0, 66.0206))
+  expect source.plus_coherent(source, degrees).decibels().is_near(expected, 1e-4)
+}
+
+test "equal and opposite sources make silence" (thousandths: Thousandths) {
+  source = Level(decibels_of(thousandths), dbm)
+  expect source.plus_coherent(source, each(180.0, -180.0, 3_600_000_180.0)).is_silent()
+  expect source.plus_coherent(source.relative_to(dbw), 180.0).is_silent()
+}
+
+test "sources that are spread evenly around the circle make silence" (start: i16) {
+  count = each(2..8)
+  sources = List.filled_by(count, i => Phasor {
+    level: Level(60.0, spl),
+    degrees: F64(start) / 100.0 + 360.0 * F64(i) / F64(count),
+  })
+
+  expect Level.coherent_sum(sources, spl).is_silent()
+}
+
+test "a near miss isn't taken for silence" {
+  volt = Level.from_linear(1.0, dbv)
+  expect volt.plus_coherent(Level.from_linear(0.999_999_999, dbv), 180.0)
+    .decibels()
+    .is_near(-180.0, 1e-4)
+}
+
+test "the sum agrees with the law of cosines" (waves: List<(Thousandths, i16)>) {
+  var power = 0.0, scale = 0.0
+  for (a, a_degrees) in waves {
+    for (b, b_degrees) in waves {
+      product = (power_of(decibels_of(a)) * power_of(decibels_of(b))).sqrt()
+      power += product * (F64(a_degrees) - F64(b_degrees)).to_radians().cos()
+      scale += product
+    }
+  }
+
+  sources =
+    waves.map(((n, degrees)) => Phasor { level: Level(decibels_of(n), dbw), degrees: F64(degrees) })
+  expect Level.coherent_sum(sources, dbm).linear().is_near(power, scale * 1e-12)
+}
+
+test "adding silence at any phase changes nothing" (thousandths: Thousandths, degrees: i16) {
+  level = Level(decibels_of(thousandths), spl)
+  expect level.plus_coherent(Level.silence(spl), F64(degrees)) == level
+  expect Level.silence(spl).plus_coherent(level, F64(degrees)) == level
+}
+
+test "a bound holds whatever the bounded source really is" (loss: u16, degrees: i16) {
+  known = Level(60.0, spl)
+  limit = each(50.0, 60.0, 70.0)
+  actual = Level(limit - F64(loss) / 100.0, spl)
+  :at_most(bound) = known.plus_coherent(Level.at_most(limit, spl), F64(degrees)).reading()
+    else panic("it should be a bound")
+  expect known.plus_coherent(actual, F64(degrees)).decibels() <= bound + 1e-12
+  expect bound.is_near(known.plus_coherent(Level(limit, spl), 0.0).decibels(), 1e-12)
+}
+
+test "a bound is what's left when the known sources cancel" {
+  bound = Level.at_most(10.0, spl)
+  sources = [
+    Phasor { level: Level(60.0, spl), degrees: 0.0 },
+    Phasor { level: bound, degrees: 45.0 },
+    Phasor { level: Level(60.0, spl), degrees: 180.0 },
+  ]
+
+  expect Level.coherent_sum(sources, spl) == bound
+}
+
+test "an incompatible source, or a phase that isn't finite, is refused" {
+  level = Level(60.0, spl)
+  other = Level(60.0, each(dba, dbm))
+  expect level.plus_coherent(other, 0.0) fails Incompatible { .. }
+  expect Level.coherent_sum([Phasor { level: other, degrees: 0.0 }], spl) fails Incompatible { .. }
+  expect level.plus_coherent(level, each(F64.nan(), F64.infinity())) fails InvalidNumber { .. }
+}
