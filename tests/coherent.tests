@@ -1,4 +1,5 @@
 import levels { Incompatible, InvalidNumber, Level, Phasor, dba, dbm, dbv, dbw, spl }
+import math
 import ./helpers { Thousandths, decibels_of, power_of }
 
 test "two sources at 60 dB, at each phase" {
@@ -31,18 +32,19 @@ test "a near miss isn't taken for silence" {
 }
 
 test "the sum agrees with the law of cosines" (waves: List<(Thousandths, i16)>) {
-  var power = 0.0, scale = 0.0
+  // With a plain sum, the model's own rounding outgrows the tolerance at about 200 waves.
+  var power = math.ExactSum.new(), scale = 0.0
   for (a, a_degrees) in waves {
     for (b, b_degrees) in waves {
       product = (power_of(decibels_of(a)) * power_of(decibels_of(b))).sqrt()
-      power += product * (F64(a_degrees) - F64(b_degrees)).to_radians().cos()
+      power.add(product * (F64(a_degrees) - F64(b_degrees)).to_radians().cos())
       scale += product
     }
   }
 
   sources =
     waves.map(((n, degrees)) => Phasor { level: Level(decibels_of(n), dbw), degrees: F64(degrees) })
-  expect Level.coherent_sum(sources, dbm).linear().is_near(power, scale * 1e-12)
+  expect Level.coherent_sum(sources, dbm).linear().is_near(power.value(), scale * 1e-12)
 }
 
 test "adding silence at any phase changes nothing" (thousandths: Thousandths, degrees: i16) {
