@@ -1,3 +1,4 @@
+import ./background { Margin, default_margin, subtract }
 import ./decibels { Decibels }
 import ./gain { Gain }
 import ./magnitude { Magnitude, power_sum }
@@ -215,4 +216,25 @@ fn Level.part_in(self, reference: Reference, degrees: F64) -> phase.Part
   magnitude = @magnitude_in(reference)
   if not degrees.is_finite() { fail InvalidNumber { what: "phase", value: degrees } }
   phase.Part { magnitude, degrees }
+}
+
+// Returns the level of a source alone, given this total and the independent background in it. If
+// the total isn't at least `margin` above the background, or either is only a bound, the result is
+// the total, marked as an upper bound.
+pub fn Level.minus_background(self, background: Level, margin: Margin = default_margin) -> Level
+    fails Incompatible | OutOfRange {
+  claim (fails Incompatible) == not @reference.is_compatible(background.reference)
+  claim if succeeds {
+    identical(result.reference, @reference) and result.is_silent() == @is_silent()
+  }
+
+  claim if succeeds and background.is_silent() { identical(result, self) }
+  claim if succeeds and not @is_silent() and (@is_upper_bound() or background.is_upper_bound()) {
+    result.is_upper_bound()
+  }
+
+  Level {
+    reference: @reference,
+    magnitude: subtract(@magnitude, background.magnitude_in(@reference), margin),
+  }
 }

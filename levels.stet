@@ -6,6 +6,7 @@ pub module
 
 must only panic explicitly
 
+import ./background
 import ./gain
 import ./level
 import ./numbers
@@ -17,6 +18,7 @@ pub type Reference = reference.Reference
 pub type Level = level.Level
 pub type Reading = level.Reading
 pub type Phasor = level.Phasor
+pub type Margin = background.Margin
 
 // The failures.
 pub type InvalidNumber = numbers.InvalidNumber

@@ -1,0 +1,34 @@
+// The arithmetic of taking background noise out of a measurement.
+
+import ./decibels { Decibels }
+import ./gain { Gain }
+import ./magnitude { Magnitude }
+import ./numbers { OutOfRange }
+
+// How far a total has to be above its background for their difference to be trusted.
+pub type Margin = Gain where it > 0
+
+// At this gap, the source is about as strong as the background.
+pub const default_margin: Margin = 3
+
+pub fn subtract(total: Magnitude, background: Magnitude, margin: Margin) -> Magnitude
+    fails OutOfRange {
+  match (total, background) {
+    (_, :silence) => total
+    (:known(both), :known(noise)) if is_clear(both, noise, margin) => :known(source_in(both, noise))
+    // All that's sure is that the source is no more than the total.
+    else => total.as_bound()
+  }
+}
+
+// The gap may fall short by a billionth of a decibel, because as floats 0.007 and -2.993 are a hair
+// under 3 apart.
+fn is_clear(total: Decibels, background: Decibels, margin: Margin) -> Bool {
+  total.minus(background) >= F64(margin) - 1e-9
+}
+
+fn source_in(total: Decibels, background: Decibels) -> Decibels fails OutOfRange {
+  // This is 1 - 10^(-gap / 10), in a form that keeps its digits when the gap is small.
+  share = -(-total.minus(background) / 10.0 * F64(10.0).ln()).expm1()
+  total.shifted(10.0 * share.log10())
+}

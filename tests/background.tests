@@ -1,0 +1,72 @@
+import levels { Gain, Incompatible, Level, Margin, dba, dbm, dbw, spl }
+import ./helpers { Thousandths, decibels_of, decibels_of_power, power_of }
+
+test "the textbook corrections" {
+  (gap, correction) = each((3.0, 3.0206), (6.0, 1.2563), (10.0, 0.4576), (20.0, 0.0436))
+  source = Level(70.0, spl).minus_background(Level(70.0 - gap, spl))
+  expect source.decibels().is_near(70.0 - correction, 1e-4)
+}
+
+test "a background that's too close, equal or higher leaves the total as an upper bound" {
+  background = Level(each(57.001, 59.0, 60.0, 75.0), spl)
+  expect Level(60.0, spl).minus_background(background) == Level.at_most(60.0, spl)
+}
+
+test "a gap of exactly the margin is enough, however its ends round as floats" {
+  for tenths in 0..1200 {
+    total = Level(F64(tenths + 30) / 10.0, dbm)
+    expect not total.minus_background(Level(F64(tenths) / 10.0, dbm)).is_upper_bound()
+    expect not total.minus_background(Level(F64(tenths - 300) / 10.0, dbw)).is_upper_bound()
+  }
+}
+
+test "that's so between whole hundredths too" {
+  expect not Level(0.007, spl).minus_background(Level(-2.993, spl)).is_upper_bound()
+  expect Level(0.007, spl).minus_background(Level(-2.992_999, spl)).is_upper_bound()
+}
+
+test "the caller chooses the margin" {
+  total = Level(60.0, spl)
+  expect total.minus_background(Level(55.0, spl), margin: 6).is_upper_bound()
+  expect total.minus_background(Level(59.99, spl), margin: 0.01).decibels().is_near(33.617, 1e-3)
+  expect Margin.of(Gain(0)) is none
+}
+
+test "it agrees with subtracting plain powers" (total: Thousandths, gap: i16) {
+  both = decibels_of(total)
+  noise = F64(total - gap) / 1000.0
+  source = Level(both, spl).minus_background(Level(noise, spl))
+  if gap < 3000 {
+    expect source == Level.at_most(both, spl)
+  } else {
+    expect source.decibels().is_near(decibels_of_power(power_of(both) - power_of(noise)), 1e-10)
+  }
+}
+
+test "the real source is found, or is under the bound" (thousandths: Thousandths, lead: i16) {
+  actual = F64(thousandths + lead) / 1000.0
+  background = Level(decibels_of(thousandths), spl)
+  total = Level(actual, spl).plus_independent(background)
+  match total.minus_background(background).reading() {
+    :known(found) => expect found.is_near(actual, 1e-10)
+    :at_most(bound) => expect actual <= bound and lead < 0
+    :silence => panic("the source isn't silent")
+  }
+}
+
+test "a silent background changes nothing, and a silent total holds no source" {
+  level = Level(60.0, spl)
+  silence = Level.silence(spl)
+  expect level.minus_background(silence) == level
+  expect silence.minus_background(each(level, silence, Level.at_most(60.0, spl))) == silence
+}
+
+test "a bound on either side leaves the total as a bound" {
+  bound = Level.at_most(60.0, spl)
+  expect bound.minus_background(Level(40.0, spl)) == bound
+  expect Level(60.0, spl).minus_background(Level.at_most(40.0, spl)) == bound
+}
+
+test "an incompatible background isn't removed" {
+  expect Level(60.0, spl).minus_background(Level(40.0, each(dba, dbm))) fails Incompatible { .. }
+}
