@@ -121,6 +121,21 @@ pub fn Level.relative_to(self, take reference: Reference) -> Level fails Incompa
   Level { magnitude: @magnitude_in(reference), reference }
 }
 
+// Converts an amplitude to the power that it delivers into a real impedance, or back, so 0 dBm
+// across 50 ohms is 106.99 dBµV. The units have to be V or A with W, or else V/m, A/m, Pa or m/s
+// with W/m².
+pub fn Level.across_impedance(self, impedance: F64, take reference: Reference) -> Level
+    fails Incompatible | InvalidNumber | OutOfRange {
+  claim if succeeds {
+    result.reference.quantity != @reference.quantity
+      and result.reference.weighting == @reference.weighting
+      and result.is_silent() == @is_silent()
+      and result.is_upper_bound() == @is_upper_bound()
+  }
+
+  Level { magnitude: @magnitude.shifted(@reference.offset_across(impedance, reference)), reference }
+}
+
 // Whatever uses two levels together gets the second from here, which is what checks its reference.
 internal fn Level.magnitude_in(self, reference: Reference) -> Magnitude
     fails Incompatible | OutOfRange {

@@ -69,3 +69,29 @@ internal fn Reference.offset_to(self, other: Reference) -> F64 fails Incompatibl
   if @size == other.size { return 0.0 }
   @quantity.decibels_per_decade * (@size.log10() - other.size.log10())
 }
+
+// Does the same between an amplitude and the power that it delivers into a real impedance.
+internal fn Reference.offset_across(self, impedance: F64, other: Reference) -> F64
+    fails Incompatible | InvalidNumber {
+  check_positive("impedance", impedance)
+  if power_offset(self, other, impedance) is some(offset) { return offset }
+  if power_offset(other, self, impedance) is some(offset) { return -offset }
+  fail Incompatible { expected: other, found: self }
+}
+
+// Returns n where power = amplitude² × impedanceⁿ, or none if the units aren't related that way.
+table impedance_exponent(amplitude_unit: Str, power_unit: Str) -> F64? {
+  "V"            | "W"    => -1.0
+  "A"            | "W"    => 1.0
+  "V/m" or "Pa"  | "W/m²" => -1.0
+  "A/m" or "m/s" | "W/m²" => 1.0
+  else                    => none
+}
+
+// Returns the decibels of power that an amplitude of 0 dB delivers, or none if there's no relation.
+fn power_offset(amplitude: Reference, power: Reference, impedance: F64) -> F64? {
+  if amplitude.quantity is not :amplitude or power.quantity is not :power { return none }
+  if amplitude.weighting != power.weighting { return none }
+  exponent = try impedance_exponent(amplitude.unit, power.unit)
+  20.0 * amplitude.size.log10() + 10.0 * exponent * impedance.log10() - 10.0 * power.size.log10()
+}

@@ -69,3 +69,35 @@ test "a comparison converts the reference" {
   expect Level(1.0, dbw).is_above(Level(30.0, dbm))
   expect not Level(30.0, dbm).is_above(Level(0.0, dbw))
 }
+
+test "the usual conversions across an impedance" {
+  expect "{Level(0.0, dbm).across_impedance(50.0, levels.db_microvolt)}" == "106.99 dBµV"
+  expect "{Level(0.0, dbu).across_impedance(600.0, dbm)}" == "0.00 dBm"
+  expect "{Level(94.0, spl).across_impedance(400.0, levels.sound_intensity)}" == "94.00 dB SIL"
+}
+
+test "an amplitude of 2 across an impedance of 8 follows Ohm's law, both ways" {
+  (amplitude_unit, power_unit, power) = each(
+    ("V", "W", 0.5),
+    ("A", "W", 32.0),
+    ("V/m", "W/m²", 0.5),
+    ("A/m", "W/m²", 32.0),
+    ("Pa", "W/m²", 0.5),
+    ("m/s", "W/m²", 32.0),
+  )
+
+  amplitude = Level.from_linear(2.0, Reference(:amplitude, 1e-6, amplitude_unit))
+  delivered = amplitude.across_impedance(8.0, Reference(:power, 1e-3, power_unit))
+  expect delivered.linear().is_near(power, 1e-12)
+  expect delivered.across_impedance(8.0, amplitude.reference).linear().is_near(2.0, 1e-12)
+}
+
+test "an impedance doesn't join unrelated references" {
+  (from, to) = each((spl, dbm), (dbm, dbw), (dbv, dbu), (dba, levels.sound_intensity))
+  expect Level(0.0, from).across_impedance(50.0, to) fails Incompatible { .. }
+}
+
+test "an impedance has to be positive and finite" {
+  impedance = each(0.0, -50.0, F64.nan(), F64.infinity())
+  expect Level(0.0, dbv).across_impedance(impedance, dbm) fails levels.InvalidNumber { .. }
+}
