@@ -7,6 +7,7 @@ pub module
 must only panic explicitly
 
 import ./background
+import ./band
 import ./gain
 import ./level
 import ./numbers
@@ -19,6 +20,8 @@ pub type Level = level.Level
 pub type Reading = level.Reading
 pub type Phasor = level.Phasor
 pub type Margin = background.Margin
+pub type Band = band.Band
+pub type Width = band.Width
 
 // The failures.
 pub type InvalidNumber = numbers.InvalidNumber
