@@ -106,3 +106,29 @@ fn nearest_int(value: F64) -> i32 {
 
   i32(value.round().to_int(-30_000, 30_000) else panic("floats span under 30,000 steps from 1 Hz"))
 }
+
+// Why some bands can't be used together.
+pub type BandProblem = overlap(Band, Band) | wrong_count(bands: Int, levels: Int)
+
+BandProblem is Shown {
+  fn text(self) -> Text {
+    match self {
+      :overlap(lower, upper) => "the bands {lower} and {upper} overlap"
+      :wrong_count(bands, levels) => "there are {bands} bands but {levels} levels"
+    }
+  }
+}
+
+// Whether the bands go from low to high, and no frequency is in two of them.
+internal spec fn are_apart(bands: [Band]) -> Bool {
+  every i in 1..bands.size { bands[i - 1].high <= bands[i].low }
+}
+
+// The bands have to be sorted by their lower edges.
+internal fn check_apart(bands: [Band]) fails BandProblem {
+  claim succeeds == are_apart(bands)
+
+  for i in 1..bands.size {
+    if bands[i - 1].high > bands[i].low { fail BandProblem.overlap(bands[i - 1], bands[i]) }
+  }
+}

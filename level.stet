@@ -66,6 +66,10 @@ pub fn Level.from_linear(value: F64, take reference: Reference) -> Level
   Level(decades * reference.quantity.decibels_per_decade, reference)
 }
 
+internal fn Level.from_magnitude(magnitude: Magnitude, take reference: Reference) -> Level {
+  Level { reference, magnitude }
+}
+
 pub fn Level.is_silent(self) -> Bool { @magnitude is :silence }
 
 pub fn Level.is_upper_bound(self) -> Bool { @magnitude is :at_most(_) }

@@ -12,6 +12,7 @@ import ./gain
 import ./level
 import ./numbers
 import ./reference
+import ./spectrum
 
 pub type Gain = gain.Gain
 pub type Quantity = reference.Quantity
@@ -22,6 +23,7 @@ pub type Phasor = level.Phasor
 pub type Margin = background.Margin
 pub type Band = band.Band
 pub type Width = band.Width
+pub type Spectrum = spectrum.Spectrum
 
 // The failures.
 pub type InvalidNumber = numbers.InvalidNumber
@@ -29,6 +31,7 @@ pub type OutOfRange = numbers.OutOfRange
 pub type NoNumber = level.NoNumber
 pub type Incompatible = reference.Incompatible
 pub type AlreadyWeighted = reference.AlreadyWeighted
+pub type BandProblem = band.BandProblem
 
 // Sound. The sizes are those of ISO 1683, for sound in air.
 pub const spl: Reference = Reference(:amplitude, 20e-6, "Pa", symbol: "dB SPL")

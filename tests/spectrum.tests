@@ -1,0 +1,47 @@
+import levels { Band, BandProblem, Incompatible, Level, Spectrum, dba, dbm, dbw, spl }
+
+fn three_octaves(decibels: [F64]) -> Spectrum {
+  Spectrum(Band.series(:octave, 500.0, 2000.0), decibels, spl)
+}
+
+test "bands are totaled by power" {
+  expect "{three_octaves([60.0, 60.0, 63.0103]).total()}" == "66.02 dB SPL"
+  expect three_octaves([-F64.infinity(), 60.0, -F64.infinity()]).total() == Level(60.0, spl)
+  expect Spectrum([], [], spl).total() == Level.silence(spl)
+}
+
+test "bands may come in any order and any compatible reference" {
+  lower = Band(100.0, 200.0)
+  upper = Band(300.0, 400.0)
+  spectrum = Spectrum.from_levels([(upper, Level.at_most(0.0, dbw)), (lower, Level(5.0, dbm))], dbm)
+  expect spectrum.rows() == [(lower, Level(5.0, dbm)), (upper, Level.at_most(30.0, dbm))]
+  expect spectrum.total().is_upper_bound()
+}
+
+test "a frequency finds the band that holds it" {
+  spectrum = Spectrum([Band(1.0, 2.0), Band(2.0, 3.0), Band(4.0, 5.0)], [10.0, 20.0, 30.0], dbm)
+  expect spectrum.level_at(1.0) == Level(10.0, dbm)
+  expect spectrum.level_at(2.0) == Level(20.0, dbm)
+  expect spectrum.level_at(4.5) == Level(30.0, dbm)
+  expect spectrum.level_at(each(0.5, 3.0, 5.0, F64.nan())) is none
+}
+
+test "bands that overlap are refused, since they'd count some frequencies twice" {
+  octave = Band.standard(:octave, 1000.0)
+  other = each(octave, Band.standard(:third_octave, 1250.0), Band(0.0, 708.0))
+  expect Spectrum([octave, Band(5e3, 6e3), other], [1.0, 2.0, 3.0], spl) fails :overlap(_, _)
+}
+
+test "each band needs one compatible level" {
+  expect three_octaves([60.0, 60.0]) fails :wrong_count(3, 2)
+  expect Spectrum.from_levels([(Band(1.0, 2.0), Level(60.0, dba))], spl) fails Incompatible { .. }
+}
+
+test "a gain or a new reference reaches every band" {
+  bands = [Band(1.0, 2.0), Band(2.0, 3.0)]
+  spectrum = Spectrum(bands, [10.0, 20.5], dbm)
+  expect spectrum.apply(-0.25) == Spectrum(bands, [9.75, 20.25], dbm)
+  expect spectrum.relative_to(dbw) == Spectrum(bands, [-20.0, -9.5], dbw)
+  expect spectrum.relative_to(spl) fails Incompatible { .. }
+  expect Spectrum([], [], dbm).relative_to(spl) fails Incompatible { .. }
+}
