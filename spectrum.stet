@@ -3,7 +3,8 @@ import ./gain { Gain }
 import ./level { Level }
 import ./magnitude { Magnitude, power_sum }
 import ./numbers { InvalidNumber, OutOfRange }
-import ./reference { Incompatible, Reference }
+import ./reference { AlreadyWeighted, Incompatible, Reference }
+import ./weighting { a_weighting, c_weighting }
 
 // A level for each of some frequency bands, all in one reference. There may be gaps between bands.
 pub type Spectrum {
@@ -72,6 +73,37 @@ pub fn Spectrum.total(self) -> Level fails OutOfRange {
 // Applies one gain to every band.
 pub fn Spectrum.apply(self, gain: Gain) -> Spectrum fails OutOfRange {
   @with_magnitudes(@magnitudes.map(magnitude => magnitude.apply(gain)))
+}
+
+// Applies each band's own gain, as a wall or a filter does. The reference stays as it is.
+pub fn Spectrum.filtered<E>(self, gain_for: fn(Band) -> Gain fails E) -> Spectrum
+    fails E | OutOfRange {
+  var magnitudes = List<Magnitude>()
+  for i, band in @bands { magnitudes.push(@magnitudes[i].apply(gain_for(band))) }
+  @with_magnitudes(magnitudes)
+}
+
+// Applies a frequency weighting, and records its name in the reference. The result can't be
+// weighted again, or combined with levels that are unweighted or have a weighting of another name.
+pub fn Spectrum.weighted<E>(self, name: Str, gain_for: fn(Band) -> Gain fails E) -> Spectrum
+    fails E | AlreadyWeighted | OutOfRange {
+  claim if @reference.weighting is not none { fails }
+  claim if succeeds {
+    result.reference.weighting == name and identical(result.bands, @bands)
+  }
+
+  reference = @reference.weighted(name)
+  Spectrum { ..@filtered(gain_for), reference }
+}
+
+// Gives each band the A weighting of its center.
+pub fn Spectrum.a_weighted(self) -> Spectrum fails AlreadyWeighted | InvalidNumber | OutOfRange {
+  @weighted("A", band => a_weighting(band.center()))
+}
+
+// Gives each band the C weighting of its center.
+pub fn Spectrum.c_weighted(self) -> Spectrum fails AlreadyWeighted | InvalidNumber | OutOfRange {
+  @weighted("C", band => c_weighting(band.center()))
 }
 
 // Returns the same physical levels in another reference.
