@@ -108,13 +108,21 @@ fn nearest_int(value: F64) -> i32 {
 }
 
 // Why some bands can't be used together.
-pub type BandProblem = overlap(Band, Band) | wrong_count(bands: Int, levels: Int)
+pub type BandProblem =
+  | overlap(Band, Band)
+  | wrong_count(bands: Int, levels: Int)
+  // This band isn't inside any one of those that it was to be merged into.
+  | does_not_fit(Band)
+  // Part of this wider band has no level.
+  | incomplete(Band)
 
 BandProblem is Shown {
   fn text(self) -> Text {
     match self {
       :overlap(lower, upper) => "the bands {lower} and {upper} overlap"
       :wrong_count(bands, levels) => "there are {bands} bands but {levels} levels"
+      :does_not_fit(band) => "the band {band} isn't inside any one of the wider bands"
+      :incomplete(band) => "part of the band {band} has no level"
     }
   }
 }
@@ -131,4 +139,15 @@ internal fn check_apart(bands: [Band]) fails BandProblem {
   for i in 1..bands.size {
     if bands[i - 1].high > bands[i].low { fail BandProblem.overlap(bands[i - 1], bands[i]) }
   }
+}
+
+// Whether the parts, in order, run from one edge of this band to the other with no gap.
+internal fn Band.is_filled_by(self, parts: [Band]) -> Bool {
+  var reached = @low
+  for part in parts {
+    if part.low != reached { return false }
+    reached = part.high
+  }
+
+  reached == @high
 }

@@ -24,6 +24,7 @@ pub type Margin = background.Margin
 pub type Band = band.Band
 pub type Width = band.Width
 pub type Spectrum = spectrum.Spectrum
+pub type Gaps = spectrum.Gaps
 
 // The failures.
 pub type InvalidNumber = numbers.InvalidNumber

@@ -1,4 +1,4 @@
-import ./band { Band, BandProblem, are_apart, check_apart }
+import ./band { Band, BandProblem, Width, are_apart, check_apart }
 import ./gain { Gain }
 import ./level { Level }
 import ./magnitude { Magnitude, power_sum }
@@ -64,7 +64,7 @@ pub fn Spectrum.total(self) -> Level fails OutOfRange {
   claim if succeeds {
     identical(result.reference, @reference)
       and result.is_silent() == @magnitudes.all(magnitude => magnitude is :silence)
-      and result.is_upper_bound() == @magnitudes.any(magnitude => magnitude is :at_most(_))
+      and result.is_upper_bound() == @has_upper_bound()
   }
 
   @as_level(power_sum(@magnitudes))
@@ -112,6 +112,70 @@ pub fn Spectrum.relative_to(self, take reference: Reference) -> Spectrum
   claim (fails Incompatible) == not @reference.is_compatible(old reference)
 
   Spectrum { magnitudes: @magnitudes_in(reference), bands: @bands, reference }
+}
+
+// Keeps the bands that have some part between two frequencies. No band is cut.
+pub fn Spectrum.cropped(self, from: F64, to: F64) -> Spectrum fails InvalidNumber {
+  if from.is_nan() {
+    fail InvalidNumber { what: "start for the range", value: from }
+  }
+
+  if not (from <= to) { fail InvalidNumber { what: "end for the range", value: to } }
+  start = @bands.partition_point(band => band.high <= from)
+  end = start + @bands[start..].partition_point(band => band.low < to)
+  Spectrum { reference: @reference, bands: @bands[start..end], magnitudes: @magnitudes[start..end] }
+}
+
+// What a merge does if part of a wider band has no level. Taking that part to be silent may
+// understate the band, so the caller has to ask for it.
+pub type Gaps = refused | silent
+
+// Merges the bands into the standard ones that hold them, such as third octaves into octaves.
+pub fn Spectrum.merged(self, width: Width, gaps: Gaps = :refused) -> Spectrum
+    fails BandProblem | InvalidNumber | OutOfRange {
+  var wider = @bands.map(band => Band.standard(width, band.center()))
+  wider.dedup()
+  @merged_into(wider, gaps)
+}
+
+// Merges the bands into wider ones, by power. Each has to lie inside one of those, since splitting
+// it would take a guess at how its power is spread.
+pub fn Spectrum.merged_into(self, wider: [Band], gaps: Gaps = :refused) -> Spectrum
+    fails BandProblem | OutOfRange {
+  claim if succeeds {
+    identical(result.reference, @reference) and result.bands.size == wider.size
+  }
+
+  claim if succeeds {
+    every band in @bands { result.bands.any(wide => wide.contains(band)) }
+  }
+
+  claim if succeeds { result.has_upper_bound() == @has_upper_bound() }
+
+  bands = wider.sorted_by(band => band.low)
+  check_apart(bands)
+
+  var magnitudes = List<Magnitude>(), next = 0
+  for wide in bands {
+    start = next
+    while next < @bands.size and @bands[next].low < wide.high {
+      if not wide.contains(@bands[next]) { fail BandProblem.does_not_fit(@bands[next]) }
+      next += 1
+    }
+
+    if gaps is :refused and not wide.is_filled_by(@bands[start..next]) {
+      fail BandProblem.incomplete(wide)
+    }
+
+    magnitudes.push(power_sum(@magnitudes[start..next]))
+  }
+
+  if @bands.get(next) is some(band) { fail BandProblem.does_not_fit(band) }
+  Spectrum { reference: @reference, bands, magnitudes }
+}
+
+spec fn Spectrum.has_upper_bound(self) -> Bool {
+  @magnitudes.any(magnitude => magnitude is :at_most(_))
 }
 
 fn Spectrum.magnitudes_in(self, reference: Reference) -> List<Magnitude>

@@ -1,0 +1,98 @@
+import levels { Band, BandProblem, InvalidNumber, Level, Spectrum, dbm, spl }
+import ./helpers { Thousandths, decibels_of, power_of }
+
+fn flat_thirds(from: F64, to: F64) -> Spectrum {
+  bands = Band.series(:third_octave, from, to)
+  Spectrum(bands, List.filled(bands.size, 60.0), spl)
+}
+
+test "three equal third octaves make an octave that's 4.77 dB higher" {
+  octaves = flat_thirds(25.0, 20_000.0).merged(:octave)
+  expect octaves.bands == Band.series(:octave, 31.5, 16_000.0)
+  for (_, level) in octaves.rows() { expect "{level}" == "64.77 dB SPL" }
+}
+
+test "an octave that lacks a third is refused, unless the caller crops it or calls it silent" {
+  thirds = flat_thirds(20.0, 40.0)
+  expect thirds.merged(:octave) fails BandProblem.incomplete(Band.standard(:octave, 16.0))
+  expect thirds.cropped(25.0, 40.0).merged(:octave).bands == [Band.standard(:octave, 31.5)]
+  expect thirds.merged(:octave, gaps: :silent).level_at(16.0) == Level(60.0, spl)
+}
+
+test "a band is never split" {
+  octaves = flat_thirds(800.0, 1250.0).merged(:octave)
+  expect octaves.merged(:third_octave, gaps: :silent) fails :does_not_fit(_)
+  expect octaves.merged(:octave) == octaves
+}
+
+test "only the wider band that holds a bound becomes one" {
+  rows = [
+    (Band(0.0, 1.0), Level(10.0, dbm)),
+    (Band(1.0, 2.0), Level.at_most(10.0, dbm)),
+    (Band(2.0, 3.0), Level(10.0, dbm)),
+  ]
+
+  merged = Spectrum.from_levels(rows, dbm).merged_into([Band(2.0, 3.0), Band(0.0, 2.0)])
+  expect merged.rows().map(row => "{row.1}") == ["at most 13.02 dBm", "10.00 dBm"]
+}
+
+test "cropping keeps the bands that reach into the range" {
+  bands = [Band(1.0, 2.0), Band(2.0, 3.0), Band(3.0, 4.0)]
+  spectrum = Spectrum(bands, [10.0, 20.0, 30.0], dbm)
+  expect spectrum.cropped(2.0, 3.0) == Spectrum([bands[1]], [20.0], dbm)
+  expect spectrum.cropped(2.9, F64.infinity()) == Spectrum(bands[1..], [20.0, 30.0], dbm)
+  expect spectrum.cropped(5.0, 6.0).total().is_silent()
+  expect spectrum.cropped(3.0, 2.0) fails InvalidNumber { .. }
+  expect spectrum.cropped(F64.nan(), 2.0) fails InvalidNumber { .. }
+}
+
+// Lays bands end to end, with edges at whole hertz so that two layouts often share them.
+data Slot { hertz: SlotWidth, is_gap: Bool }
+type SlotWidth = Int where 1 <= it <= 3
+type Layout = List<Slot> where it.size <= 8
+
+fn bands_of(layout: [Slot], scale: F64) -> List<Band> {
+  var bands = List<Band>(), low = 0.0
+  for slot in layout {
+    high = low + F64(slot.hertz) * scale
+    if not slot.is_gap { bands.push(Band(low, high)) }
+    low = high
+  }
+
+  bands
+}
+
+fn is_inside(band: Band, wide: Band) -> Bool { wide.low <= band.low and band.high <= wide.high }
+
+test "a merge agrees with a plain search" (
+  narrow: Layout,
+  wide: Layout,
+  numbers: [Thousandths; 8],
+) {
+  bands = bands_of(narrow, 1.0)
+  wider = bands_of(wide, 2.0)
+  decibels = numbers[..bands.size].map(n => decibels_of(n))
+  spectrum = Spectrum(bands, decibels, levels.dbw)
+  gaps = each(levels.Gaps.all)
+
+  all_fit = bands.all(band => wider.any(outer => is_inside(band, outer)))
+  all_filled = bands.sum(band => band.high - band.low) == wider.sum(band => band.high - band.low)
+  if not all_fit or (gaps is :refused and not all_filled) {
+    expect spectrum.merged_into(wider.reversed(), gaps) fails BandProblem(_)
+    return
+  }
+
+  merged = spectrum.merged_into(wider.reversed(), gaps)
+  expect merged.bands == wider
+  for (outer, level) in merged.rows() {
+    var power = 0.0
+    for i, band in bands {
+      if is_inside(band, outer) { power += power_of(decibels[i]) }
+    }
+
+    expect level.linear().is_near(power, power * 1e-12)
+  }
+
+  total = spectrum.total().linear()
+  expect merged.total().linear().is_near(total, total * 1e-12)
+}
