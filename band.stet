@@ -115,6 +115,8 @@ pub type BandProblem =
   | does_not_fit(Band)
   // Part of this wider band has no level.
   | incomplete(Band)
+  // Two spectra don't have the same bands.
+  | different_bands
 
 BandProblem is Shown {
   fn text(self) -> Text {
@@ -123,6 +125,7 @@ BandProblem is Shown {
       :wrong_count(bands, levels) => "there are {bands} bands but {levels} levels"
       :does_not_fit(band) => "the band {band} isn't inside any one of the wider bands"
       :incomplete(band) => "part of the band {band} has no level"
+      :different_bands => "the two spectra don't have the same bands"
     }
   }
 }

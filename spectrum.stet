@@ -1,3 +1,4 @@
+import ./background { Margin, default_margin, subtract }
 import ./band { Band, BandProblem, Width, are_apart, check_apart }
 import ./gain { Gain }
 import ./level { Level }
@@ -112,6 +113,45 @@ pub fn Spectrum.relative_to(self, take reference: Reference) -> Spectrum
   claim (fails Incompatible) == not @reference.is_compatible(old reference)
 
   Spectrum { magnitudes: @magnitudes_in(reference), bands: @bands, reference }
+}
+
+// Combines this source with an unrelated one that has the same bands, a band at a time.
+pub fn Spectrum.plus_independent(self, other: Spectrum) -> Spectrum
+    fails BandProblem | Incompatible | OutOfRange {
+  claim (fails Incompatible) == not @reference.is_compatible(other.reference)
+  claim if succeeds {
+    result.has_upper_bound() == (@has_upper_bound() or other.has_upper_bound())
+  }
+
+  theirs = @aligned(other)
+  var sums = List<Magnitude>()
+  for i, own in @magnitudes { sums.push(power_sum([own, theirs[i]])) }
+  @with_magnitudes(sums)
+}
+
+// Does what `Level.minus_background` does in each band, so just some bands may become upper bounds.
+pub fn Spectrum.minus_background(
+  self,
+  background: Spectrum,
+  margin: Margin = default_margin,
+) -> Spectrum fails BandProblem | Incompatible | OutOfRange {
+  claim (fails Incompatible) == not @reference.is_compatible(background.reference)
+  claim if succeeds and @has_upper_bound() { result.has_upper_bound() }
+
+  noise = @aligned(background)
+  var sources = List<Magnitude>()
+  for i, total in @magnitudes { sources.push(subtract(total, noise[i], margin)) }
+  @with_magnitudes(sources)
+}
+
+// Returns the other spectrum's value for each of this one's bands, in this one's reference.
+fn Spectrum.aligned(self, other: Spectrum) -> List<Magnitude>
+    fails BandProblem | Incompatible | OutOfRange {
+  claim if succeeds { result.size == @bands.size }
+
+  magnitudes = other.magnitudes_in(@reference)
+  if other.bands != @bands { fail BandProblem.different_bands }
+  magnitudes
 }
 
 // Keeps the bands that have some part between two frequencies. No band is cut.

@@ -45,3 +45,31 @@ test "a gain or a new reference reaches every band" {
   expect spectrum.relative_to(spl) fails Incompatible { .. }
   expect Spectrum([], [], dbm).relative_to(spl) fails Incompatible { .. }
 }
+
+test "two spectra add a band at a time, in the first one's reference" {
+  bands = [Band(1.0, 2.0), Band(2.0, 3.0)]
+  sum = Spectrum(bands, [30.0, 10.0], dbm)
+    .plus_independent(Spectrum(bands, [0.0, -F64.infinity()], dbw))
+  expect sum.rows().map(row => "{row.1}") == ["33.01 dBm", "10.00 dBm"]
+}
+
+test "a band that's too close to its background is a bound, and then so is the total" {
+  total = three_octaves([70.0, 60.0, 50.0])
+  background = three_octaves([60.0, 55.0, 49.0])
+  source = total.minus_background(background)
+  expect source.rows().map(row => "{row.1}")
+    == ["69.54 dB SPL", "58.35 dB SPL", "at most 50.00 dB SPL"]
+  expect "{source.total()}" == "at most 69.91 dB SPL"
+  expect total.minus_background(background, margin: 6).level_at(1000.0) == Level.at_most(60.0, spl)
+}
+
+test "two spectra need the same bands and compatible references" {
+  spectrum = three_octaves([60.0, 60.0, 60.0])
+  expect spectrum.plus_independent(spectrum.a_weighted()) fails Incompatible { .. }
+  expect spectrum.minus_background(spectrum.a_weighted()) fails Incompatible { .. }
+
+  shifted = Spectrum(Band.series(:octave, 1000.0, 4000.0), [60.0, 60.0, 60.0], spl)
+  other = each(shifted, spectrum.cropped(500.0, 1000.0))
+  expect spectrum.plus_independent(other) fails :different_bands
+  expect spectrum.minus_background(other) fails :different_bands
+}
