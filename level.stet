@@ -104,6 +104,20 @@ pub fn Level.linear(self) -> F64 fails NoNumber | OutOfRange {
 
 // Returns the level after a gain or a loss. The opposite gain gives back exactly this level.
 pub fn Level.apply(self, gain: Gain) -> Level fails OutOfRange {
+  // The level moves by just the gain's hundredths, unless that takes it beyond 10^13 dB.
+  claim if @magnitude.ceiling() is some(before) {
+    if (before.whole.units + gain.units).abs() > 1_000_000_000_000_000 {
+      fails
+    } else {
+      succeeds
+        and result.magnitude.ceiling() is some(after)
+        and after.whole.units == before.whole.units + gain.units
+        and identical(after.rest, before.rest)
+    }
+  } else {
+    succeeds
+  }
+
   claim if succeeds {
     identical(result.reference, @reference)
       and result.is_silent() == @is_silent()

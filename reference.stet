@@ -60,6 +60,9 @@ pub fn Reference.weighted(self, name: Str) -> Reference fails AlreadyWeighted {
 
 // Whether the two measure the same thing, so that they differ at most by a number of decibels.
 pub fn Reference.is_compatible(self, other: Reference) -> Bool {
+  // Any difference but in size or symbol keeps two references apart, even in a field added later.
+  claim result == identical(Reference { ..other, size: @size, symbol: @symbol }, self)
+
   @quantity == other.quantity and @unit == other.unit and @weighting == other.weighting
 }
 

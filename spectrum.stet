@@ -73,12 +73,16 @@ pub fn Spectrum.total(self) -> Level fails OutOfRange {
 
 // Applies one gain to every band.
 pub fn Spectrum.apply(self, gain: Gain) -> Spectrum fails OutOfRange {
+  claim if succeeds { result.has_upper_bound() == @has_upper_bound() }
+
   @with_magnitudes(@magnitudes.map(magnitude => magnitude.apply(gain)))
 }
 
 // Applies each band's own gain, as a wall or a filter does. The reference stays as it is.
 pub fn Spectrum.filtered<E>(self, gain_for: fn(Band) -> Gain fails E) -> Spectrum
     fails E | OutOfRange {
+  claim if succeeds { result.has_upper_bound() == @has_upper_bound() }
+
   var magnitudes = List<Magnitude>()
   for i, band in @bands { magnitudes.push(@magnitudes[i].apply(gain_for(band))) }
   @with_magnitudes(magnitudes)
@@ -89,6 +93,7 @@ pub fn Spectrum.filtered<E>(self, gain_for: fn(Band) -> Gain fails E) -> Spectru
 pub fn Spectrum.weighted<E>(self, name: Str, gain_for: fn(Band) -> Gain fails E) -> Spectrum
     fails E | AlreadyWeighted | OutOfRange {
   claim if @reference.weighting is not none { fails }
+  claim if succeeds { result.has_upper_bound() == @has_upper_bound() }
   claim if succeeds {
     result.reference.weighting == name and identical(result.bands, @bands)
   }
@@ -110,6 +115,7 @@ pub fn Spectrum.c_weighted(self) -> Spectrum fails AlreadyWeighted | InvalidNumb
 // Returns the same physical levels in another reference.
 pub fn Spectrum.relative_to(self, take reference: Reference) -> Spectrum
     fails Incompatible | OutOfRange {
+  claim if succeeds { result.has_upper_bound() == @has_upper_bound() }
   claim (fails Incompatible) == not @reference.is_compatible(old reference)
 
   Spectrum { magnitudes: @magnitudes_in(reference), bands: @bands, reference }
@@ -136,7 +142,13 @@ pub fn Spectrum.minus_background(
   margin: Margin = default_margin,
 ) -> Spectrum fails BandProblem | Incompatible | OutOfRange {
   claim (fails Incompatible) == not @reference.is_compatible(background.reference)
-  claim if succeeds and @has_upper_bound() { result.has_upper_bound() }
+  claim if succeeds {
+    every i, total in @magnitudes {
+      if total is :at_most(_) or (total is :known(_) and background.magnitudes[i] is :at_most(_)) {
+        result.magnitudes[i] is :at_most(_)
+      }
+    }
+  }
 
   noise = @aligned(background)
   var sources = List<Magnitude>()
