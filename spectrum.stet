@@ -104,11 +104,17 @@ pub fn Spectrum.weighted<E>(self, name: Str, gain_for: fn(Band) -> Gain fails E)
 
 // Gives each band the A weighting of its center.
 pub fn Spectrum.a_weighted(self) -> Spectrum fails AlreadyWeighted | InvalidNumber | OutOfRange {
+  claim if @reference.weighting is not none { fails }
+  claim if succeeds { result.has_upper_bound() == @has_upper_bound() }
+
   @weighted("A", band => a_weighting(band.center()))
 }
 
 // Gives each band the C weighting of its center.
 pub fn Spectrum.c_weighted(self) -> Spectrum fails AlreadyWeighted | InvalidNumber | OutOfRange {
+  claim if @reference.weighting is not none { fails }
+  claim if succeeds { result.has_upper_bound() == @has_upper_bound() }
+
   @weighted("C", band => c_weighting(band.center()))
 }
 
@@ -185,6 +191,8 @@ pub type Gaps = refused | silent
 // Merges the bands into the standard ones that hold them, such as third octaves into octaves.
 pub fn Spectrum.merged(self, width: Width, gaps: Gaps = :refused) -> Spectrum
     fails BandProblem | InvalidNumber | OutOfRange {
+  claim if succeeds { result.has_upper_bound() == @has_upper_bound() }
+
   var wider = @bands.map(band => Band.standard(width, band.center()))
   wider.dedup()
   @merged_into(wider, gaps)
