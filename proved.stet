@@ -2,7 +2,7 @@
 
 import ./background { Margin }
 import ./gain { Gain }
-import ./level { Level }
+import ./level { Level, NoNumber }
 
 pub proof fn gains_add_and_cancel(a: Gain, b: Gain) {
   claim (a + b).units == a.units + b.units
@@ -40,4 +40,34 @@ pub fn remove_known_background(total: Level, background: Level, margin: Margin) 
       source.magnitude is :at_most(bound) and identical(bound, both)
     }
   )
+}
+
+// One known level is above another exactly when it's higher by more than a billionth of a decibel.
+pub fn compare_known_levels(level: Level, limit: Level) -> ProofOnly<Bool> {
+  claim if succeeds { result }
+
+  :known(own) = level.magnitude else return proof_only(true)
+  :known(other) = limit.magnitude_in(level.reference) else return proof_only(true)
+  answer = level.is_above(limit) catch _ { return proof_only(false) }
+  proof_only(if own.minus(other) <= 1e-9 { not answer } else { answer })
+}
+
+// A comparison answers exactly when the best case and the worst case agree, and gives their answer.
+pub fn compare_best_and_worst(level: Level, limit: Level) -> Bool {
+  claim if succeeds { result }
+  claim never fails NoNumber
+
+  best = at_lowest(level).is_above(at_highest(limit))
+  worst = at_highest(level).is_above(at_lowest(limit))
+  answer = level.is_above(limit) catch _ { return best != worst }
+  answer == best and answer == worst
+}
+
+fn at_lowest(level: Level) -> Level {
+  if level.is_upper_bound() { Level.silence(level.reference) } else { level }
+}
+
+fn at_highest(level: Level) -> Level {
+  :at_most(bound) = level.magnitude else return level
+  Level.from_magnitude(:known(bound), level.reference)
 }

@@ -1,4 +1,5 @@
-import levels { Incompatible, Level, dbm, dbv, dbw, spl }
+import levels { Band, Incompatible, Level, Quantity, Reference, Spectrum, dbm, dbv, dbw, spl }
+import ./helpers { Thousandths, decibels_of }
 
 fn are_tied(a: Level, b: Level) -> Bool { not a.is_above(b) and not b.is_above(a) }
 
@@ -53,4 +54,102 @@ test "the faintest level is above silence, and silence is above nothing" {
 
 test "the same number in an incompatible reference isn't a tie" {
   expect Level(0.0, dbm).is_above(Level(0.0, dbv)) fails Incompatible { .. }
+}
+
+// The ways to arrive at a level, each of which rounds differently.
+type Route =
+  | direct
+  | converted
+  | amplified
+  | summed
+  | summed_in_turn
+  | in_phase
+  | without_background
+  | across_and_back
+  | totaled
+
+// A route, and a reference whose size is anything from 10^-128 to 10^130.
+data Way { route: Route, digits: u8, exponent: i8 }
+
+// Returns the level of a power in watts or an amplitude in volts.
+fn Way.level_of(self, quantity: Quantity, value: F64) -> Level {
+  is_power = quantity is :power
+  size = (F64(@digits) + 1.0) * F64(10.0).pow(F64(@exponent))
+  reference = Reference(quantity, size, if is_power { "W" } else { "V" })
+  direct = Level.from_linear(value, reference)
+  ninth = Level.from_linear(value / if is_power { 9.0 } else { 3.0 }, reference)
+  match @route {
+    :direct => direct
+    :converted => Level.from_linear(value, if is_power { dbm } else { dbv }).relative_to(reference)
+    :amplified =>
+      Level.from_linear(value / if is_power { 100.0 } else { 10.0 }, reference).apply(20)
+    :summed => Level.independent_sum(List.filled(9, ninth), reference)
+    :summed_in_turn => added_in_turn(ninth, 9)
+    :in_phase => ninth.plus_coherent(ninth, 0.0).plus_coherent(ninth, 0.0)
+    :without_background => added_in_turn(ninth, 10).minus_background(ninth)
+    :across_and_back => direct
+      .across_impedance(50.0, if is_power { dbv } else { dbm })
+      .across_impedance(50.0, reference)
+    :totaled => {
+      rows = Band.series(:third_octave, 100.0, 630.0).map(band => (band, ninth))
+      Spectrum.from_levels(rows, reference).merged(:octave).total()
+    }
+  }
+}
+
+test "a quantity is never above itself, however it's reached" (count: u32, one: Way, other: Way) {
+  quantity = each(Quantity.all)
+  value = (F64(count) + 1.0) / 1000.0
+  expect are_tied(one.level_of(quantity, value), other.level_of(quantity, value))
+}
+
+test "just over a billionth of a decibel more is above, however it's reached" (
+  count: u32,
+  one: Way,
+  other: Way,
+) {
+  quantity = each(Quantity.all)
+  value = (F64(count) + 1.0) / 1000.0
+  ratio = F64(10.0).pow(1.01e-9 / if quantity is :power { 10.0 } else { 20.0 })
+  lower = one.level_of(quantity, value)
+  higher = other.level_of(quantity, value * ratio)
+  expect higher.is_above(lower) and not lower.is_above(higher)
+}
+
+test "a gap of exactly a billionth of a decibel is a tie, and any more isn't" {
+  expect are_tied(Level(1e-9, spl), Level(0.0, spl))
+  expect Level(1.000_000_000_000_001e-9, spl).is_above(Level(0.0, spl))
+}
+
+// An offset in trillionths of a decibel. No two are just a billionth apart, where a float could
+// fall on either side.
+fn any_offset() -> Int { each(-990, -5, 0, 5, 1010) }
+
+// The model works in whole trillionths, so it never rounds.
+fn possible_values(trillionths: Int, is_bound: Bool) -> List<Int> {
+  drops: List<Int> = if is_bound { [0, 1, 3000, 1_000_000_000_000] } else { [0] }
+  drops.map(drop => trillionths - drop)
+}
+
+test "near a tie, a comparison answers exactly when every possible value agrees" (
+  thousandths: Thousandths,
+) {
+  own = any_offset()
+  limit = any_offset()
+  is_own_bound = each(false, true)
+  is_limit_bound = each(false, true)
+  answers = possible_values(own, is_own_bound)
+    .flat_map(a => possible_values(limit, is_limit_bound).map(b => a - b > 1000))
+
+  left = level_or_bound(decibels_of(thousandths) + F64(own) / 1e12, is_own_bound, dbm)
+  right = level_or_bound(decibels_of(thousandths) + F64(limit) / 1e12 - 30.0, is_limit_bound, dbw)
+  if answers.has(true) and answers.has(false) {
+    expect left.is_above(right) fails :upper_bound
+  } else {
+    expect left.is_above(right) == answers[0]
+  }
+}
+
+fn level_or_bound(decibels: F64, is_bound: Bool, reference: Reference) -> Level {
+  if is_bound { Level.at_most(decibels, reference) } else { Level(decibels, reference) }
 }
