@@ -48,6 +48,8 @@ A **Level** is silence, a known number of decibels or an upper bound. It has no 
 | Change the reference | `relative_to(reference)`, or between power and amplitude `across_impedance(ohms, reference)` |
 | Compare | `gain_over(other)`, `is_above(other)` |
 
+In `is_above`, two numbers within **a billionth of a decibel** of each other count as equal, whether they're known levels or upper bounds. So 0.4 W after a gain of 10 dB isn't above a limit of 4 W, though rounding leaves their numbers a hair apart. Rounding can exceed a billionth in extreme cases, such as sources that cancel to about 100 dB below themselves.
+
 A **Spectrum** has a level for each **Band**. Bands are the standard ones, from octaves down to 1/24 octaves (`Band.standard`, `Band.series`), or your own (`Band(low, high)`).
 
 | To | Call |
@@ -65,6 +67,8 @@ A call that can't give a true answer fails, with `Incompatible`, `NoNumber`, `Al
 - Gains add and cancel exactly. A gain moves a level by just its own number, the opposite gain gives back the very same level, and two gains in turn equal their sum.
 - Levels or spectra with incompatible references are never added, subtracted, compared or converted by `relative_to`, and compatible ones are never refused as incompatible.
 - Removing a known background from a known level gives the total as an upper bound if the gap is under the margin, and a known level otherwise. Working out the gap is only tested.
+- One known level is above another exactly when the gap between them is more than a billionth of a decibel. Working out the gap is only tested.
+- A comparison with an upper bound answers exactly when it comes out the same for silence and for the bound itself, and gives that answer. The values in between are only tested.
 - A gain, a new reference, a sum, a weighting, a merge or a total that starts with an upper bound ends with one. So does removing a background from anything but silence. An upper bound is never read by `decibels()` or `linear()`.
 - A silent level stays silent under any gain. An independent sum of levels is silent exactly when all of them are, and removing silence from a level changes nothing.
 - A spectrum's bands never overlap. After `merged_into`, each of them lies inside one of the wider bands. A weighted spectrum can't be weighted again.
@@ -72,6 +76,6 @@ A call that can't give a true answer fails, with `Incompatible`, `NoNumber`, `Al
 The proofs about weighting cover the built-in A and C, and your own curve is only tested.
 
 ## What's only tested
-Every number that comes from a logarithm is only tested: sums, background corrections, the size of an upper bound, changes of reference, band edges, and the levels of merged bands. The tests compare them with plain textbook formulas on generated inputs, and the A and C weightings with the published tables.
+Every number that comes from a logarithm is only tested: sums, background corrections, the size of an upper bound, changes of reference, band edges, and the levels of merged bands. The tests compare them with plain textbook formulas on generated inputs, and the A and C weightings with the published tables. That a quantity is never above itself is tested too, by reaching it in different ways and references.
 
 Two internal assumptions are checked at run time: that waves in phase don't cancel, and that a band's number is small. Adding or multiplying gains panics beyond about 9 × 10^16 dB, as any integer overflow does.

@@ -1,6 +1,6 @@
 // The arithmetic of taking background noise out of a measurement.
 
-import ./decibels { Decibels }
+import ./decibels { Decibels, tolerance }
 import ./gain { Gain }
 import ./magnitude { Magnitude }
 import ./numbers { OutOfRange }
@@ -24,7 +24,7 @@ pub fn subtract(total: Magnitude, background: Magnitude, margin: Margin) -> Magn
 // The gap may fall short by a billionth of a decibel, because as floats 0.007 and -2.993 are a hair
 // under 3 apart.
 fn is_clear(total: Decibels, background: Decibels, margin: Margin) -> Bool {
-  total.minus(background) >= F64(margin) - 1e-9
+  total.minus(background) >= F64(margin) - tolerance
 }
 
 fn source_in(total: Decibels, background: Decibels) -> Decibels fails OutOfRange {

@@ -4,6 +4,10 @@ import ./numbers { OutOfRange }
 // Much beyond this, a float can't tell one hundredth of a decibel from the next.
 pub type Whole = Gain where -10_000_000_000_000 <= it <= 10_000_000_000_000
 
+// Numbers of decibels that are no further apart than this count as equal, since logarithms and sums
+// can round one quantity to numbers that are a hair apart.
+pub const tolerance = 1e-9
+
 // A finite number of decibels, kept as the nearest whole hundredth and what's left over. A gain
 // changes only the first part, so it can be undone exactly. The second part keeps the errors from
 // building up when many faint sources are added one at a time.

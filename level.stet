@@ -172,8 +172,8 @@ pub fn Level.gain_over(self, other: Level) -> Gain fails Incompatible | NoNumber
   }
 }
 
-// Whether this level is higher than another, such as a limit. It fails if an upper bound leaves
-// that open.
+// Whether this level is higher than another, such as a limit, by more than a billionth of a
+// decibel. It fails if an upper bound leaves that open.
 pub fn Level.is_above(self, other: Level) -> Bool fails Incompatible | NoNumber | OutOfRange {
   claim (fails Incompatible) == not @reference.is_compatible(other.reference)
 

@@ -1,7 +1,7 @@
 // The arithmetic of levels. Everything here takes its inputs to be in the same reference.
 
 import math
-import ./decibels { Decibels }
+import ./decibels { Decibels, tolerance }
 import ./gain { Gain }
 import ./numbers { OutOfRange }
 
@@ -43,7 +43,7 @@ pub fn Magnitude.ceiling(self) -> Decibels? {
 // Returns none if the answer depends on where a value lies under its bound.
 pub fn Magnitude.is_above(self, other: Magnitude) -> Bool? {
   own = @ceiling() else return false
-  if other.ceiling() is some(limit) and own.minus(limit) <= 0.0 {
+  if other.ceiling() is some(limit) and own.minus(limit) <= tolerance {
     return if other is :known(_) { false } else { none }
   }
 
