@@ -153,3 +153,11 @@ test "near a tie, a comparison answers exactly when every possible value agrees"
 fn level_or_bound(decibels: F64, is_bound: Bool, reference: Reference) -> Level {
   if is_bound { Level.at_most(decibels, reference) } else { Level(decibels, reference) }
 }
+
+test "ten machines of at most 75 dB print as at most 85.00" {
+  expect "{added_in_turn(Level.at_most(75.0, spl), 10)}" == "at most 85.00 dB SPL"
+}
+
+test "a bound that's a millionth of a decibel over a hundredth is still rounded up" {
+  expect "{Level.at_most(85.000_001, spl)}" == "at most 85.01 dB SPL"
+}
