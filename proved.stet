@@ -1,6 +1,7 @@
 // Laws that take several calls to state. This file is only here for its proofs.
 
 import ./background { Margin }
+import ./decibels { Decibels }
 import ./gain { Gain }
 import ./level { Level, NoNumber }
 
@@ -70,4 +71,15 @@ fn at_lowest(level: Level) -> Level {
 fn at_highest(level: Level) -> Level {
   :at_most(bound) = level.magnitude else return level
   Level.from_magnitude(:known(bound), level.reference)
+}
+
+// A bound is rounded to the lowest hundredth that it isn't over by more than a billionth of a
+// decibel. The 1% on either side of that is room for these claims' own floats to round.
+pub fn round_bound(bound: F64) -> Gain {
+  require bound.abs() <= 1000.0
+
+  claim if succeeds { bound - F64(result) <= 1.01e-9 }
+  claim if succeeds { bound - (F64(result) - 0.01) >= 0.99e-9 }
+
+  Decibels(bound).rounded_up()
 }

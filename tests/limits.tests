@@ -1,4 +1,4 @@
-import levels { Band, Incompatible, Level, Quantity, Reference, Spectrum, dbm, dbv, dbw, spl }
+import levels { Band, Gain, Incompatible, Level, Quantity, Reference, Spectrum, dbm, dbv, dbw, spl }
 import ./helpers { Thousandths, decibels_of }
 
 fn are_tied(a: Level, b: Level) -> Bool { not a.is_above(b) and not b.is_above(a) }
@@ -160,4 +160,20 @@ test "ten machines of at most 75 dB print as at most 85.00" {
 
 test "a bound that's a millionth of a decibel over a hundredth is still rounded up" {
   expect "{Level.at_most(85.000_001, spl)}" == "at most 85.01 dB SPL"
+}
+
+test "a bound prints as the lowest hundredth that it isn't over by more than a billionth" (
+  thousandths: Thousandths,
+) {
+  hundredths = thousandths / 10
+  trillionths = each(-5_000_000_000, -1010, -5, 0, 5, 990, 1010, 5_000_000_000)
+  bound = Level.at_most(F64(hundredths) / 100.0 + F64(trillionths) / 1e12, spl)
+  printed = Gain.units(if trillionths <= 1000 { hundredths } else { hundredths + 1 })
+  expect "{bound}" == "at most {printed} dB SPL"
+  expect not bound.is_above(Level(F64(printed), spl))
+}
+
+test "a bound of just a billionth of a decibel isn't rounded up, and any more is" {
+  expect "{Level.at_most(1e-9, spl)}" == "at most 0.00 dB SPL"
+  expect "{Level.at_most(1.000_000_000_000_001e-9, spl)}" == "at most 0.01 dB SPL"
 }
