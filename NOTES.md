@@ -17,7 +17,7 @@
 
 ## Other rules
 - A level has to be within 10^13 dB of its reference, because a float soon stops holding hundredths beyond that. So does one that's converted to be compared or combined.
-- A level keeps its fractions of a hundredth. It prints to the nearest hundredth, and an upper bound is rounded up.
+- A level keeps its fractions of a hundredth. A known one prints to the nearest hundredth.
 - `==` compares how levels are written, so 30 dBm isn't equal to 0 dBW.
 - When two levels or spectra combine, the result has the first one's reference.
 - Silence has a reference too, and is refused where that's incompatible. Its `decibels()` is minus infinity.

@@ -50,6 +50,8 @@ A **Level** is silence, a known number of decibels or an upper bound. It has no 
 
 In `is_above`, two numbers within **a billionth of a decibel** of each other count as equal, whether they're known levels or upper bounds. So 0.4 W after a gain of 10 dB isn't above a limit of 4 W, though rounding leaves their numbers a hair apart. Rounding can exceed a billionth in extreme cases, such as sources that cancel to about 100 dB below themselves.
 
+An upper bound that's no more than a billionth of a decibel over a whole hundredth prints as that hundredth, and any other is rounded up.
+
 A **Spectrum** has a level for each **Band**. Bands are the standard ones, from octaves down to 1/24 octaves (`Band.standard`, `Band.series`), or your own (`Band(low, high)`).
 
 | To | Call |
@@ -69,6 +71,7 @@ A call that can't give a true answer fails, with `Incompatible`, `NoNumber`, `Al
 - Removing a known background from a known level gives the total as an upper bound if the gap is under the margin, and a known level otherwise. Working out the gap is only tested.
 - One known level is above another exactly when the gap between them is more than a billionth of a decibel. Working out the gap is only tested.
 - A comparison with an upper bound answers exactly when it comes out the same for silence and for the bound itself, and gives that answer. The values in between are only tested.
+- A number within 1,000 dB of its reference, given as an upper bound, is rounded to the lowest hundredth that it isn't over by more than a billionth of a decibel, give or take 1% of that billionth. Printing it, and rounding a bound that was worked out, are only tested.
 - A gain, a new reference, a sum, a weighting, a merge or a total that starts with an upper bound ends with one. So does removing a background from anything but silence. An upper bound is never read by `decibels()` or `linear()`.
 - A silent level stays silent under any gain. An independent sum of levels is silent exactly when all of them are, and removing silence from a level changes nothing.
 - A spectrum's bands never overlap. After `merged_into`, each of them lies inside one of the wider bands. A weighted spectrum can't be weighted again.

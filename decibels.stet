@@ -22,7 +22,7 @@ pub fn Decibels.new(value: F64) -> Decibels fails OutOfRange {
 pub fn Decibels.value(self) -> F64 { F64(@whole) + @rest }
 
 pub fn Decibels.rounded_up(self) -> Gain {
-  if @rest > 0.0 { @whole + 0.01 } else { @whole }
+  if @rest > tolerance { @whole + 0.01 } else { @whole }
 }
 
 pub fn Decibels.apply(self, gain: Gain) -> Decibels fails OutOfRange {

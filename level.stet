@@ -27,7 +27,7 @@ NoNumber is Shown {
   }
 }
 
-// A bound is rounded up, so that what's printed is still a bound.
+// A bound is rounded up, so that what's printed is still a bound, to a billionth of a decibel.
 Level is Shown {
   fn text(self) -> Text {
     match @magnitude {
