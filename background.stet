@@ -28,7 +28,15 @@ fn is_clear(total: Decibels, background: Decibels, margin: Margin) -> Bool {
 }
 
 fn source_in(total: Decibels, background: Decibels) -> Decibels fails OutOfRange {
+  total.shifted(correction(total.minus(background)))
+}
+
+// Returns what to add to a total to leave out a background that's `gap` decibels below it.
+pub fn correction(gap: F64) -> F64 {
+  // The least margin is a hundredth, where the source is about 26.4 dB below the total.
+  tested claim if gap >= 0.009 { -27.0 <= result <= 0.0 }
+
   // This is 1 - 10^(-gap / 10), in a form that keeps its digits when the gap is small.
-  share = -(-total.minus(background) / 10.0 * F64(10.0).ln()).expm1()
-  total.shifted(10.0 * share.log10())
+  share = -(-gap / 10.0 * F64(10.0).ln()).expm1()
+  10.0 * share.log10()
 }

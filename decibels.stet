@@ -11,9 +11,18 @@ pub const tolerance = 1e-9
 // A finite number of decibels, kept as the nearest whole hundredth and what's left over. A gain
 // changes only the first part, so it can be undone exactly. The second part keeps the errors from
 // building up when many faint sources are added one at a time.
-pub data Decibels { whole: Whole, rest: F64 }
+pub type Decibels { pub readonly whole: Whole, pub readonly rest: F64 }
+  // This is half a hundredth, with room for rounding at the ends of the range.
+  claim @rest.abs() <= 0.01
+
+Decibels is Equal
 
 pub fn Decibels.new(value: F64) -> Decibels fails OutOfRange {
+  claim if value == 0.0 { succeeds and result.whole == 0 and result.rest == 0.0 }
+  claim if value.abs() <= 1000.0 {
+    succeeds and result.whole.abs() <= 1001 and (result.value() - value).abs() <= 1e-12
+  }
+
   hundredths = (value * 100.0).round().to_int() else fail OutOfRange {}
   whole = Whole.of(Gain.units(hundredths)) else fail OutOfRange {}
   Decibels { whole, rest: value - F64(whole) }
@@ -32,6 +41,9 @@ pub fn Decibels.apply(self, gain: Gain) -> Decibels fails OutOfRange {
 
 // Adds a number that needn't be whole hundredths. If it is, nothing is rounded.
 pub fn Decibels.shifted(self, offset: F64) -> Decibels fails OutOfRange {
+  claim if offset == 0.0 { succeeds and identical(result, self) }
+  claim if offset.abs() <= 1000.0 and @whole.abs() <= 9_000_000_000_000 { succeeds }
+
   step = Decibels(offset)
   if step.rest == 0.0 { return @apply(step.whole) }
   Decibels(@rest + step.rest).apply(@whole + step.whole)
@@ -39,6 +51,14 @@ pub fn Decibels.shifted(self, offset: F64) -> Decibels fails OutOfRange {
 
 // Returns the difference. The whole parts are subtracted exactly, so 63.1 is just 3 above 60.1.
 pub fn Decibels.minus(self, other: Decibels) -> F64 {
+  claim if @whole.abs() <= 1001 and other.whole.abs() <= 1001 {
+    (result - (@value() - other.value())).abs() <= 3e-12
+  }
+
+  prove if @whole.abs() <= 1001 and other.whole.abs() <= 1001 {
+    (F64(@whole - other.whole) - (F64(@whole) - F64(other.whole))).abs() <= 2e-12
+  }
+
   F64(@whole - other.whole) + (@rest - other.rest)
 }
 

@@ -157,6 +157,10 @@ pub fn Level.across_impedance(self, impedance: F64, take reference: Reference) -
 // Whatever uses two levels together gets the second from here, which is what checks its reference.
 internal fn Level.magnitude_in(self, reference: Reference) -> Magnitude
     fails Incompatible | OutOfRange {
+  claim if @reference.is_compatible(reference) and @reference.size == reference.size {
+    succeeds and identical(result, @magnitude)
+  }
+
   @magnitude.shifted(@reference.offset_to(reference))
 }
 

@@ -1,9 +1,10 @@
 // Laws that take several calls to state. This file is only here for its proofs.
 
-import ./background { Margin }
+import ./background { Margin, correction }
 import ./decibels { Decibels }
 import ./gain { Gain }
 import ./level { Level, NoNumber }
+import ./reference { Reference }
 
 pub proof fn gains_add_and_cancel(a: Gain, b: Gain) {
   claim (a + b).units == a.units + b.units
@@ -27,15 +28,23 @@ pub fn apply_in_turn_and_at_once(level: Level, first: Gain, second: Gain) -> (Le
 }
 
 // Removing a known background gives the total as an upper bound if the gap between them is under
-// the margin by more than rounding, and a known level otherwise.
+// the margin by more than rounding, and a known level otherwise. That can only fail near the ends
+// of a level's range, or if the correction is outside the range that it's tested to be in.
 pub fn remove_known_background(total: Level, background: Level, margin: Margin) -> ProofOnly<Bool> {
-  claim if succeeds { result }
+  claim succeeds and result
 
   :known(both) = total.magnitude else return proof_only(true)
-  :known(noise) = background.magnitude_in(total.reference) else return proof_only(true)
-  source = total.minus_background(background, margin)
+  converted = background.magnitude_in(total.reference) catch _ { return proof_only(true) }
+  :known(noise) = converted else return proof_only(true)
+  gap = both.minus(noise)
+  is_clear = gap >= F64(margin) - 1e-9
+  source = total.minus_background(background, margin) catch _ {
+    is_ordinary = both.whole.abs() <= 9_000_000_000_000 and -27.0 <= correction(gap) <= 0.0
+    return proof_only(is_clear and not is_ordinary)
+  }
+
   proof_only(
-    if both.minus(noise) >= F64(margin) - 1e-9 {
+    if is_clear {
       source.magnitude is :known(_)
     } else {
       source.magnitude is :at_most(bound) and identical(bound, both)
@@ -82,4 +91,64 @@ pub fn round_bound(bound: F64) -> Gain {
   claim if succeeds { bound - (F64(result) - 0.01) >= 0.99e-9 }
 
   Decibels(bound).rounded_up()
+}
+
+// The next two laws start from the caller's own numbers, so they also cover working out the gap.
+// They leave the same 1% for rounding.
+pub fn compare_numbers(own: F64, limit: F64, reference: Reference) -> Bool {
+  require own.abs() <= 1000.0, limit.abs() <= 1000.0
+
+  claim if own - limit >= 1.01e-9 { succeeds and result }
+  claim if own - limit <= 0.99e-9 { succeeds and not result }
+
+  gap = gap_between(own, limit)
+  prove if own - limit >= 1.01e-9 { gap > 1e-9 }
+  prove if own - limit <= 0.99e-9 { gap <= 1e-9 }
+  answer = Level(own, reference).is_above(Level(limit, reference))
+  prove answer == not (gap <= 1e-9)
+  answer
+}
+
+pub fn remove_number(total: F64, noise: F64, margin: Margin, reference: Reference) -> Level {
+  require total.abs() <= 1000.0, noise.abs() <= 1000.0, margin <= 1000
+
+  claim if total - noise <= F64(margin) - 1.01e-9 {
+    succeeds and identical(result, Level.at_most(total, reference))
+  }
+
+  claim if succeeds and total - noise >= F64(margin) - 0.99e-9 { result.reading() is :known(_) }
+
+  gap = gap_between(total, noise)
+  proof sides_of_margin(gap, total, noise, F64(margin))
+  Level(total, reference).minus_background(Level(noise, reference), margin)
+}
+
+fn gap_between(high: F64, low: F64) -> F64 {
+  require high.abs() <= 1000.0, low.abs() <= 1000.0
+
+  claim succeeds and (result - (high - low)).abs() <= 8e-12
+
+  a = Decibels(high)
+  b = Decibels(low)
+  gap = a.minus(b)
+  prove (a.value() - high).abs() <= 1e-12
+  prove (b.value() - low).abs() <= 1e-12
+  prove (gap - (a.value() - b.value())).abs() <= 3e-12
+  proof errors_add(gap, a.value(), b.value(), high, low)
+  gap
+}
+
+proof fn errors_add(gap: F64, a: F64, b: F64, high: F64, low: F64) {
+  require high.abs() <= 1000.0, low.abs() <= 1000.0
+  require (a - high).abs() <= 1e-12, (b - low).abs() <= 1e-12, (gap - (a - b)).abs() <= 3e-12
+
+  claim (gap - (high - low)).abs() <= 8e-12
+}
+
+proof fn sides_of_margin(gap: F64, high: F64, low: F64, margin: F64) {
+  require high.abs() <= 1000.0, low.abs() <= 1000.0, margin.abs() <= 1001.0
+  require (gap - (high - low)).abs() <= 8e-12
+
+  claim if high - low <= margin - 1.01e-9 { gap < margin - 1e-9 }
+  claim if high - low >= margin - 0.99e-9 { gap >= margin - 1e-9 }
 }

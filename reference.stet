@@ -18,6 +18,7 @@ pub type Reference {
   // What's printed after a level's number, such as "dBm".
   symbol: Text?,
 }
+  claim @size.is_finite() and @size > 0.0
 
 Reference is Equal
 

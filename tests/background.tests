@@ -1,4 +1,4 @@
-import levels { Gain, Incompatible, Level, Margin, dba, dbm, dbw, spl }
+import levels { Gain, Incompatible, Level, Margin, OutOfRange, dba, dbm, dbw, spl }
 import ./helpers { Thousandths, decibels_of, decibels_of_power, power_of }
 
 test "the textbook corrections" {
@@ -41,6 +41,30 @@ test "it agrees with subtracting plain powers" (total: Thousandths, gap: i16) {
   } else {
     expect source.decibels().is_near(decibels_of_power(power_of(both) - power_of(noise)), 1e-10)
   }
+}
+
+test "so it does for any margin, just under it, at it and over it" (
+  total: Thousandths,
+  steps: u16,
+) {
+  margin = Margin.of(Gain.units(Int(steps) + 1)) else panic("it's positive")
+  beyond = each(-1, 0, 1, 5000)
+  both = decibels_of(total)
+  noise = F64(total - margin.units * 10 - beyond) / 1000.0
+  source = Level(both, spl).minus_background(Level(noise, spl), margin)
+  if beyond < 0 {
+    expect source == Level.at_most(both, spl)
+  } else {
+    expect source.decibels().is_near(decibels_of_power(power_of(both) - power_of(noise)), 1e-10)
+  }
+}
+
+test "a clear background is removed anywhere in range, unless the source would be below it" {
+  total = Level(each(1e13, 1e6, -1e6, -1e13 + 27.0), dbm)
+  expect total.minus_background(total.apply(-0.01), margin: 0.01).gain_over(total) == -26.38
+  expect total.minus_background(total.apply(-10)).gain_over(total) == -0.46
+  expect Level(1e13, dbm).minus_background(Level(-1e13, dbm)) == Level(1e13, dbm)
+  expect Level(-1e13 + 3.0, dbm).minus_background(Level(-1e13, dbm)) fails OutOfRange {}
 }
 
 test "the real source is found, or is under the bound" (thousandths: Thousandths, lead: i16) {
