@@ -205,7 +205,8 @@ pub fn Level.independent_sum(sources: [Level], take reference: Reference) -> Lev
 pub fn Level.plus_independent(self, other: Level) -> Level fails Incompatible | OutOfRange {
   claim (fails Incompatible) == not @reference.is_compatible(other.reference)
   claim if succeeds {
-    result.is_silent() == (@is_silent() and other.is_silent())
+    identical(result.reference, @reference)
+      and result.is_silent() == (@is_silent() and other.is_silent())
       and result.is_upper_bound() == (@is_upper_bound() or other.is_upper_bound())
   }
 

@@ -47,6 +47,11 @@ fn in_order(take rows: List<(Band, Magnitude)>, take reference: Reference) -> Sp
 
 // Returns each band with its level, from low to high.
 pub fn Spectrum.rows(self) -> List<(Band, Level)> {
+  claim result.size == @bands.size
+  claim every i, (band, level) in result {
+    identical(band, @bands[i]) and identical(level, @level(i))
+  }
+
   var rows = List<(Band, Level)>()
   for i, band in @bands { rows.push((band, @as_level(@magnitudes[i]))) }
   rows
@@ -73,6 +78,12 @@ pub fn Spectrum.total(self) -> Level fails OutOfRange {
 
 // Applies one gain to every band.
 pub fn Spectrum.apply(self, gain: Gain) -> Spectrum fails OutOfRange {
+  claim succeeds == every i in 0..@bands.size { @level(i).apply(gain) succeeds }
+  claim if succeeds {
+    result.is_laid_out_like(self)
+      and every i in 0..@bands.size { identical(result.level(i), @level(i).apply(gain)) }
+  }
+
   claim if succeeds { result.has_upper_bound() == @has_upper_bound() }
 
   @with_magnitudes(@magnitudes.map(magnitude => magnitude.apply(gain)))
@@ -81,6 +92,11 @@ pub fn Spectrum.apply(self, gain: Gain) -> Spectrum fails OutOfRange {
 // Applies each band's own gain, as a wall or a filter does. The reference stays as it is.
 pub fn Spectrum.filtered<E>(self, gain_for: fn(Band) -> Gain fails E) -> Spectrum
     fails E | OutOfRange {
+  claim if succeeds {
+    result.is_laid_out_like(self)
+      and every i, band in @bands { identical(result.level(i), @level(i).apply(gain_for(band))) }
+  }
+
   claim if succeeds { result.has_upper_bound() == @has_upper_bound() }
 
   var magnitudes = List<Magnitude>()
@@ -123,6 +139,17 @@ pub fn Spectrum.relative_to(self, take reference: Reference) -> Spectrum
     fails Incompatible | OutOfRange {
   claim if succeeds { result.has_upper_bound() == @has_upper_bound() }
   claim (fails Incompatible) == not @reference.is_compatible(old reference)
+  claim if fails OutOfRange(_) {
+    any i in 0..@bands.size { not (@level(i).relative_to(old reference) succeeds) }
+  }
+
+  claim if succeeds {
+    identical(result.reference, old reference)
+      and identical(result.bands, @bands)
+      and every i in 0..@bands.size {
+        identical(result.level(i), @level(i).relative_to(old reference))
+      }
+  }
 
   Spectrum { magnitudes: @magnitudes_in(reference), bands: @bands, reference }
 }
@@ -133,6 +160,16 @@ pub fn Spectrum.plus_independent(self, other: Spectrum) -> Spectrum
   claim (fails Incompatible) == not @reference.is_compatible(other.reference)
   claim if succeeds {
     result.has_upper_bound() == (@has_upper_bound() or other.has_upper_bound())
+  }
+
+  claim succeeds
+    == (@lines_up_with(other)
+      and every i in 0..@bands.size { @level(i).plus_independent(other.level(i)) succeeds })
+
+  claim if succeeds {
+    result.is_laid_out_like(self) and every i in 0..@bands.size {
+      identical(result.level(i), @level(i).plus_independent(other.level(i)))
+    }
   }
 
   theirs = @aligned(other)
@@ -153,6 +190,17 @@ pub fn Spectrum.minus_background(
       if total is :at_most(_) or (total is :known(_) and background.magnitudes[i] is :at_most(_)) {
         result.magnitudes[i] is :at_most(_)
       }
+    }
+  }
+
+  claim succeeds
+    == (@lines_up_with(background) and every i in 0..@bands.size {
+      @level(i).minus_background(background.level(i), margin) succeeds
+    })
+
+  claim if succeeds {
+    result.is_laid_out_like(self) and every i in 0..@bands.size {
+      identical(result.level(i), @level(i).minus_background(background.level(i), margin))
     }
   }
 
@@ -232,6 +280,22 @@ pub fn Spectrum.merged_into(self, wider: [Band], gaps: Gaps = :refused) -> Spect
 
   if @bands.get(next) is some(band) { fail BandProblem.does_not_fit(band) }
   Spectrum { reference: @reference, bands, magnitudes }
+}
+
+// The level that `rows` gives for the band at an index.
+spec fn Spectrum.level(self, index: Int) -> Level {
+  require 0 <= index < @bands.size
+
+  @as_level(@magnitudes[index])
+}
+
+// Whether the two have the same bands and the same reference, with its weighting.
+spec fn Spectrum.is_laid_out_like(self, other: Spectrum) -> Bool {
+  identical(@bands, other.bands) and identical(@reference, other.reference)
+}
+
+spec fn Spectrum.lines_up_with(self, other: Spectrum) -> Bool {
+  @reference.is_compatible(other.reference) and @bands == other.bands
 }
 
 spec fn Spectrum.has_upper_bound(self) -> Bool {

@@ -63,6 +63,21 @@ test "a band that's too close to its background is a bound, and then so is the t
   expect total.minus_background(background, margin: 6).level_at(1000.0) == Level.at_most(60.0, spl)
 }
 
+test "a spectrum's margin is 3 dB, unless the caller chooses a smaller one" {
+  total = three_octaves([60.0, 60.0, 60.0])
+  background = three_octaves([57.0, 57.01, 58.0])
+  expect total.minus_background(background).rows().map(row => "{row.1}")
+    == ["56.98 dB SPL", "at most 60.00 dB SPL", "at most 60.00 dB SPL"]
+  expect total.minus_background(background, margin: 1).rows().map(row => "{row.1}")
+    == ["56.98 dB SPL", "56.97 dB SPL", "55.67 dB SPL"]
+}
+
+test "a background in another reference is converted first" {
+  bands = [Band(1.0, 2.0), Band(2.0, 3.0)]
+  source = Spectrum(bands, [40.0, 40.0], dbm).minus_background(Spectrum(bands, [0.0, 9.0], dbw))
+  expect source.rows().map(row => "{row.1}") == ["39.54 dBm", "at most 40.00 dBm"]
+}
+
 test "two spectra need the same bands and compatible references" {
   spectrum = three_octaves([60.0, 60.0, 60.0])
   expect spectrum.plus_independent(spectrum.a_weighted()) fails Incompatible { .. }
