@@ -22,6 +22,12 @@ Spectrum is Equal
 // Makes a spectrum from bands, in any order, and the decibels in each. Minus infinity is silence.
 pub fn Spectrum.new(bands: [Band], decibels: [F64], take reference: Reference) -> Spectrum
     fails BandProblem | InvalidNumber | OutOfRange {
+  claim if succeeds {
+    identical(result.reference, old reference)
+      and result.bands.size == bands.size == decibels.size
+      and every i, band in bands { result.has_row(band, Level(decibels[i], old reference)) }
+  }
+
   if bands.size != decibels.size { fail BandProblem.wrong_count(bands.size, decibels.size) }
   var rows = List<(Band, Magnitude)>()
   for i, band in bands { rows.push((band, Level(decibels[i], reference).magnitude)) }
@@ -32,7 +38,15 @@ pub fn Spectrum.new(bands: [Band], decibels: [F64], take reference: Reference) -
 pub fn Spectrum.from_levels(rows: [(Band, Level)], take reference: Reference) -> Spectrum
     fails BandProblem | Incompatible | OutOfRange {
   claim if rows.any(row => not row.1.reference.is_compatible(old reference)) { fails }
+  claim if fails Incompatible(_) {
+    rows.any(row => not row.1.reference.is_compatible(old reference))
+  }
+
   claim if succeeds { result.bands.size == rows.size }
+  claim if succeeds {
+    identical(result.reference, old reference)
+      and every (band, level) in rows { result.has_row(band, level.relative_to(old reference)) }
+  }
 
   in_order(rows.map(((band, level)) => (band, level.magnitude_in(reference))), reference)
 }
@@ -59,6 +73,11 @@ pub fn Spectrum.rows(self) -> List<(Band, Level)> {
 
 // Returns the level of the band that holds a frequency, or none if no band does.
 pub fn Spectrum.level_at(self, hertz: F64) -> Level? {
+  claim (result is none) == not @bands.any(band => band.low <= hertz < band.high)
+  claim every i, band in @bands {
+    if band.low <= hertz < band.high { identical(result, @level(i)) }
+  }
+
   index = @bands.partition_point(band => band.high <= hertz)
   band = try @bands.get(index)
   if band.low <= hertz { @as_level(@magnitudes[index]) } else { none }
@@ -71,6 +90,11 @@ pub fn Spectrum.total(self) -> Level fails OutOfRange {
     identical(result.reference, @reference)
       and result.is_silent() == @magnitudes.all(magnitude => magnitude is :silence)
       and result.is_upper_bound() == @has_upper_bound()
+  }
+
+  // Each band counts once.
+  claim if succeeds {
+    identical(result, Level.independent_sum(@magnitudes.map(part => @as_level(part)), @reference))
   }
 
   @as_level(power_sum(@magnitudes))
@@ -222,6 +246,19 @@ fn Spectrum.aligned(self, other: Spectrum) -> List<Magnitude>
 
 // Keeps the bands that have some part between two frequencies. No band is cut.
 pub fn Spectrum.cropped(self, from: F64, to: F64) -> Spectrum fails InvalidNumber {
+  claim succeeds == (from <= to)
+  claim if succeeds {
+    identical(result.reference, @reference) and every i, band in result.bands {
+      from < band.high and band.low < to and @has_row(band, result.level(i))
+    }
+  }
+
+  claim if succeeds {
+    every i, band in @bands {
+      if from < band.high and band.low < to { result.has_row(band, @level(i)) }
+    }
+  }
+
   if from.is_nan() {
     fail InvalidNumber { what: "start for the range", value: from }
   }
@@ -287,6 +324,10 @@ spec fn Spectrum.level(self, index: Int) -> Level {
   require 0 <= index < @bands.size
 
   @as_level(@magnitudes[index])
+}
+
+spec fn Spectrum.has_row(self, band: Band, level: Level) -> Bool {
+  any i in 0..@bands.size { identical(@bands[i], band) and identical(@level(i), level) }
 }
 
 // Whether the two have the same bands and the same reference, with its weighting.

@@ -1,4 +1,5 @@
 import levels { Band, BandProblem, Incompatible, Level, Spectrum, dba, dbm, dbw, spl }
+import ./helpers { Thousandths, decibels_of, decibels_of_power, power_of }
 
 fn three_octaves(decibels: [F64]) -> Spectrum {
   Spectrum(Band.series(:octave, 500.0, 2000.0), decibels, spl)
@@ -10,12 +11,23 @@ test "bands are totaled by power" {
   expect Spectrum([], [], spl).total() == Level.silence(spl)
 }
 
+test "a long spectrum's total agrees with adding plain powers" (numbers: [Thousandths; 10]) {
+  bands = Band.series(:twenty_fourth_octave, 20.0, 20_000.0)
+  decibels = List.filled_by(bands.size, i => decibels_of(numbers[i % 10]))
+  expect Spectrum(bands, decibels, spl)
+    .total()
+    .decibels()
+    .is_near(decibels_of_power(decibels.sum(n => power_of(n))), 1e-10)
+}
+
 test "bands may come in any order and any compatible reference" {
   lower = Band(100.0, 200.0)
   upper = Band(300.0, 400.0)
   spectrum = Spectrum.from_levels([(upper, Level.at_most(0.0, dbw)), (lower, Level(5.0, dbm))], dbm)
   expect spectrum.rows() == [(lower, Level(5.0, dbm)), (upper, Level.at_most(30.0, dbm))]
   expect spectrum.total().is_upper_bound()
+  expect Spectrum([upper, lower], [1.0, 2.0], dbm).rows()
+    == [(lower, Level(2.0, dbm)), (upper, Level(1.0, dbm))]
 }
 
 test "a frequency finds the band that holds it" {
@@ -34,6 +46,7 @@ test "bands that overlap are refused, since they'd count some frequencies twice"
 
 test "each band needs one compatible level" {
   expect three_octaves([60.0, 60.0]) fails :wrong_count(3, 2)
+  expect three_octaves([60.0, 60.0, 60.0, 60.0]) fails :wrong_count(3, 4)
   expect Spectrum.from_levels([(Band(1.0, 2.0), Level(60.0, dba))], spl) fails Incompatible { .. }
 }
 
