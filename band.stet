@@ -38,6 +38,8 @@ pub fn Band.new(low: F64, high: F64) -> Band fails InvalidNumber {
 
 // Returns the standard band that holds a frequency. An edge belongs to the band above it.
 pub fn Band.standard(width: Width, hertz: F64) -> Band fails InvalidNumber | OutOfRange {
+  claim if succeeds { result.width == width }
+
   numbered(width, number_at(width, hertz))
 }
 
@@ -138,18 +140,46 @@ internal spec fn are_apart(bands: [Band]) -> Bool {
 // The bands have to be sorted by their lower edges.
 internal fn check_apart(bands: [Band]) fails BandProblem {
   claim succeeds == are_apart(bands)
+  claim if fails { fails BandProblem.overlap(_, _) }
 
   for i in 1..bands.size {
     if bands[i - 1].high > bands[i].low { fail BandProblem.overlap(bands[i - 1], bands[i]) }
   }
 }
 
+// Whether every frequency in the wide band is in one of the parts.
+internal spec fn has_no_gap(wide: Band, parts: [Band]) -> Bool {
+  every hertz: F64 {
+    if wide.low <= hertz < wide.high { parts.any(part => part.low <= hertz < part.high) }
+  }
+}
+
 // Whether the parts, in order, run from one edge of this band to the other with no gap.
 internal fn Band.is_filled_by(self, parts: [Band]) -> Bool {
+  claim if result { has_no_gap(self, parts) }
+  claim if are_apart(parts) and parts.all(part => @contains(part)) and has_no_gap(self, parts) {
+    result
+  }
+
   var reached = @low
-  for part in parts {
+  spec are_tidy = are_apart(parts) and parts.all(part => @contains(part))
+  for at, part in parts {
+    invariant every hertz: F64 {
+      if @low <= hertz < reached { parts[..at].any(done => done.low <= hertz < done.high) }
+    }
+
+    invariant reached == if at == 0 { @low } else { parts[at - 1].high }
+
+    prove if are_tidy and part.low != reached {
+      @low <= reached < @high and not parts.any(other => other.low <= reached < other.high)
+    }
+
     if part.low != reached { return false }
     reached = part.high
+  }
+
+  prove if are_tidy and reached != @high {
+    @low <= reached < @high and not parts.any(other => other.low <= reached < other.high)
   }
 
   reached == @high

@@ -1,5 +1,5 @@
 import ./background { Margin, default_margin, subtract }
-import ./band { Band, BandProblem, Width, are_apart, check_apart }
+import ./band { Band, BandProblem, Width, are_apart, check_apart, has_no_gap }
 import ./gain { Gain }
 import ./level { Level }
 import ./magnitude { Magnitude, power_sum }
@@ -278,6 +278,22 @@ pub fn Spectrum.merged(self, width: Width, gaps: Gaps = :refused) -> Spectrum
     fails BandProblem | InvalidNumber | OutOfRange {
   claim if succeeds { result.has_upper_bound() == @has_upper_bound() }
 
+  claim if succeeds {
+    result.holds_all_of(self) and result.bands.all(wide => wide.width == width)
+  }
+
+  claim if succeeds {
+    every j, wide in result.bands {
+      if @sum_inside(wide) returns sum { identical(result.magnitudes[j], sum) }
+    }
+  }
+
+  claim if succeeds and gaps is :refused {
+    every wide in result.bands { has_no_gap(wide, @bands) }
+  }
+
+  claim if fails BandProblem.incomplete(wide) { gaps is :refused and not has_no_gap(wide, @bands) }
+
   var wider = @bands.map(band => Band.standard(width, band.center()))
   wider.dedup()
   @merged_into(wider, gaps)
@@ -297,17 +313,43 @@ pub fn Spectrum.merged_into(self, wider: [Band], gaps: Gaps = :refused) -> Spect
 
   claim if succeeds { result.has_upper_bound() == @has_upper_bound() }
 
+  claim if succeeds {
+    is_permutation(result.bands, wider) and result.holds_all_of(self)
+  }
+
+  claim if succeeds {
+    every j, wide in result.bands { identical(result.magnitudes[j], @sum_inside(wide)) }
+  }
+
+  claim if succeeds and gaps is :refused {
+    every wide in result.bands { has_no_gap(wide, @bands) }
+  }
+
+  claim if fails BandProblem.does_not_fit(band) { not wider.any(wide => is_inside(band, wide)) }
+  claim if fails BandProblem.incomplete(wide) { gaps is :refused and not has_no_gap(wide, @bands) }
+
   bands = wider.sorted_by(band => band.low)
   check_apart(bands)
 
   var magnitudes = List<Magnitude>(), next = 0
-  for wide in bands {
+  for at, wide in bands {
+    invariant magnitudes.size == at and 0 <= next <= @bands.size
+    invariant every i in 0..next { bands[..at].any(done => is_inside(@bands[i], done)) }
+    invariant every i in 0..next { at > 0 and @bands[i].high <= bands[at - 1].high }
+    invariant if at > 0 and next < @bands.size { bands[at - 1].high <= @bands[next].low }
+    invariant magnitudes.any(sum => sum is :at_most(_))
+      == @magnitudes[..next].any(part => part is :at_most(_))
+    invariant every j in 0..at { identical(magnitudes[j], @sum_inside(bands[j])) }
+
     start = next
     while next < @bands.size and @bands[next].low < wide.high {
+      prove every j, other in bands { j == at or not is_inside(@bands[next], other) }
       if not wide.contains(@bands[next]) { fail BandProblem.does_not_fit(@bands[next]) }
       next += 1
     }
 
+    prove every i, band in @bands { is_inside(band, wide) == (start <= i < next) }
+    proof inside_is_a_run(self, wide, start, next, @bands.size)
     if gaps is :refused and not wide.is_filled_by(@bands[start..next]) {
       fail BandProblem.incomplete(wide)
     }
@@ -317,6 +359,43 @@ pub fn Spectrum.merged_into(self, wider: [Band], gaps: Gaps = :refused) -> Spect
 
   if @bands.get(next) is some(band) { fail BandProblem.does_not_fit(band) }
   Spectrum { reference: @reference, bands, magnitudes }
+}
+
+spec fn is_inside(band: Band, wide: Band) -> Bool {
+  wide.low <= band.low and band.high <= wide.high
+}
+
+// Whether each of the narrow bands lies inside one of these, in the same reference.
+spec fn Spectrum.holds_all_of(self, narrow: Spectrum) -> Bool {
+  identical(@reference, narrow.reference)
+    and every band in narrow.bands { @bands.any(wide => is_inside(band, wide)) }
+}
+
+spec fn Spectrum.sum_inside(self, wide: Band) -> Magnitude fails OutOfRange {
+  power_sum(@inside(wide, @bands.size))
+}
+
+// The values of the bands that lie inside a wide one, among the first `count`.
+spec fn Spectrum.inside(self, wide: Band, count: Int) -> [Magnitude] {
+  require 0 <= count <= @bands.size
+
+  claim result.size <= count
+
+  if count == 0 { return [] }
+  before = @inside(wide, count - 1)
+  if is_inside(@bands[count - 1], wide) { before + [@magnitudes[count - 1]] } else { before }
+}
+
+proof fn inside_is_a_run(spectrum: Spectrum, wide: Band, start: Int, end: Int, count: Int) {
+  require 0 <= start <= end <= spectrum.bands.size, 0 <= count <= spectrum.bands.size
+  require every i, band in spectrum.bands { is_inside(band, wide) == (start <= i < end) }
+
+  claim identical(
+    spectrum.inside(wide, count),
+    spectrum.magnitudes[min(start, count)..min(end, count)],
+  )
+
+  if count > 0 { inside_is_a_run(spectrum, wide, start, end, count - 1) }
 }
 
 // The level that `rows` gives for the band at an index.

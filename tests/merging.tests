@@ -1,4 +1,4 @@
-import levels { Band, BandProblem, InvalidNumber, Level, Spectrum, dbm, spl }
+import levels { Band, BandProblem, InvalidNumber, Level, Spectrum, Width, dbm, spl }
 import ./helpers { Thousandths, decibels_of, power_of }
 
 fn flat_thirds(from: F64, to: F64) -> Spectrum {
@@ -17,6 +17,51 @@ test "an octave that lacks a third is refused, unless the caller crops it or cal
   expect thirds.merged(:octave) fails BandProblem.incomplete(Band.standard(:octave, 16.0))
   expect thirds.cropped(25.0, 40.0).merged(:octave).bands == [Band.standard(:octave, 31.5)]
   expect thirds.merged(:octave, gaps: :silent).level_at(16.0) == Level(60.0, spl)
+}
+
+test "a lone 1/12 octave doesn't pass for a whole third of an octave" {
+  twelfth = Spectrum([Band.standard(:twelfth_octave, 1010.0)], [60.0], spl)
+  third = Band.standard(:third_octave, 1000.0)
+  expect twelfth.merged(:third_octave) fails BandProblem.incomplete(third)
+  expect twelfth.merged(:third_octave, gaps: :silent) == Spectrum([third], [60.0], spl)
+}
+
+// How many bands of each width make an octave.
+table per_octave(width: Width) -> Int {
+  :octave               => 1
+  :third_octave         => 3
+  :sixth_octave         => 6
+  :twelfth_octave       => 12
+  :twenty_fourth_octave => 24
+}
+
+test "each width merges into every wider one, and only if no band is missing" (
+  octaves_up: i8,
+  pick: u8,
+) {
+  narrow = each(Width.all)
+  wide = each(Width.all)
+  octave = Band.standard(:octave, 1000.0 * F64(2.0).pow(F64(octaves_up)))
+  bands = Band.series(narrow, octave.low, octave.high.nextafter(0.0))
+  expect bands.size == per_octave(narrow)
+  rows = bands.map(band => (band, Level(0.0, levels.dbw)))
+  spectrum = Spectrum.from_levels(rows, levels.dbw)
+  if per_octave(wide) > per_octave(narrow) {
+    expect spectrum.merged(wide, gaps: :silent) fails :does_not_fit(_)
+    return
+  }
+
+  merged = spectrum.merged(wide)
+  count = per_octave(narrow) / per_octave(wide)
+  expect merged.bands == Band.series(wide, octave.low, octave.high.nextafter(0.0))
+  for (_, level) in merged.rows() { expect level.linear().is_near(F64(count), 1e-12) }
+  if count == 1 { return }
+
+  missing = Int(pick) % bands.size
+  holed = Spectrum.from_levels(rows[..missing] + rows[missing + 1..], levels.dbw)
+  lacking = merged.bands[missing / count]
+  expect holed.merged(wide) fails BandProblem.incomplete(lacking)
+  expect holed.merged(wide, gaps: :silent).total().linear().is_near(F64(bands.size - 1), 1e-12)
 }
 
 test "a band is never split" {
