@@ -210,6 +210,10 @@ pub fn Level.plus_independent(self, other: Level) -> Level fails Incompatible | 
       and result.is_upper_bound() == (@is_upper_bound() or other.is_upper_bound())
   }
 
+  claim if succeeds {
+    identical(result, Level.independent_sum([self, other], @reference))
+  }
+
   Level {
     reference: @reference,
     magnitude: power_sum([@magnitude, other.magnitude_in(@reference)]),
@@ -244,6 +248,9 @@ pub fn Level.plus_coherent(self, other: Level, degrees: F64) -> Level
   claim if succeeds {
     result.is_upper_bound() == (@is_upper_bound() or other.is_upper_bound())
   }
+
+  spec pair = [Phasor { level: self, degrees: 0.0 }, Phasor { level: other, degrees }]
+  claim if succeeds and Level.coherent_sum(pair, @reference) returns sum { identical(result, sum) }
 
   parts = [phase.Part { magnitude: @magnitude, degrees: 0.0 }, other.part_in(@reference, degrees)]
   Level { reference: @reference, magnitude: phase.amplitude_sum(parts) }

@@ -31,6 +31,42 @@ test "a near miss isn't taken for silence" {
     .is_near(-180.0, 1e-4)
 }
 
+test "half a degree short of opposite leaves 18.82 dB" {
+  source = Level(60.0, spl)
+  expect "{source.plus_coherent(source, each(179.5, -179.5, 180.5))}" == "18.82 dB SPL"
+}
+
+test "sources make silence only if what's left is 240 dB below their amplitudes" {
+  // A pair that misses opposite phase by a small angle leaves half that angle of its amplitudes.
+  source = Level(60.0, spl)
+  expect source.plus_coherent(source, 180.0 - F64(1.9e-12).to_degrees()).is_silent()
+  expect source.plus_coherent(source, 180.0 - F64(2.1e-12).to_degrees())
+    .decibels()
+    .is_near(-173.56, 0.01)
+}
+
+test "two sources at any fraction of a degree agree with the law of cosines" (
+  thousandths: Thousandths,
+  lead: i16,
+  microdegrees: i32,
+) {
+  own = power_of(decibels_of(thousandths))
+  other = own * power_of(F64(lead) / 1000.0)
+  degrees = F64(microdegrees) / 1e6
+  expected = own + other + 2.0 * (own * other).sqrt() * degrees.to_radians().cos()
+  first = Level.from_linear(own, dbm)
+  second = Level.from_linear(other, dbw)
+  sum = first.plus_coherent(second, degrees)
+  expect sum.reference == dbm and sum.linear().is_near(expected, (own + other) * 1e-12)
+
+  // Only the difference between the phases counts.
+  turned = [
+    Phasor { level: first, degrees: 0.25 },
+    Phasor { level: second, degrees: degrees + 0.25 },
+  ]
+  expect Level.coherent_sum(turned, dbw).linear().is_near(expected, (own + other) * 1e-12)
+}
+
 test "the sum agrees with the law of cosines" (waves: List<(Thousandths, i16)>) {
   // With a plain sum, the model's own rounding outgrows the tolerance at about 200 waves.
   var power = math.ExactSum.new(), scale = 0.0
@@ -48,7 +84,8 @@ test "the sum agrees with the law of cosines" (waves: List<(Thousandths, i16)>) 
 }
 
 test "adding silence at any phase changes nothing" (thousandths: Thousandths, degrees: i16) {
-  level = Level(decibels_of(thousandths), spl)
+  number = decibels_of(thousandths)
+  level = each(Level(number, spl), Level.at_most(number, spl))
   expect level.plus_coherent(Level.silence(spl), F64(degrees)) == level
   expect Level.silence(spl).plus_coherent(level, F64(degrees)) == level
 }
@@ -61,6 +98,31 @@ test "a bound holds whatever the bounded source really is" (loss: u16, degrees: 
     else panic("it should be a bound")
   expect known.plus_coherent(actual, F64(degrees)).decibels() <= bound + 1e-12
   expect bound.is_near(known.plus_coherent(Level(limit, spl), 0.0).decibels(), 1e-12)
+}
+
+// A source of 40 to 65.5 dB. If it has a loss, it's given as a bound that's so much too high.
+data Source { tenths: u8, centidegrees: i16, loss: u8? }
+
+test "a sum's bound holds for any mix of sources, and takes the bounded ones to be in phase" (
+  sources: List<Source>,
+) {
+  var given = List<Phasor>(), actual = List<Phasor>(), known = List<Phasor>(), slack = 0.0
+  for source in sources + [Source { tenths: 0, centidegrees: 0, loss: 0 }] {
+    decibels = 40.0 + F64(source.tenths) / 10.0
+    phasor = Phasor { level: Level(decibels, dbv), degrees: F64(source.centidegrees) / 100.0 }
+    actual.push(phasor)
+    if source.loss is some(loss) {
+      given.push(Phasor { ..phasor, level: Level.at_most(decibels + F64(loss) / 10.0, dbv) })
+      slack += power_of(decibels + F64(loss) / 10.0).sqrt()
+    } else {
+      given.push(phasor)
+      known.push(phasor)
+    }
+  }
+
+  :at_most(bound) = Level.coherent_sum(given, dbv).reading() else panic("it should be a bound")
+  expect Level.coherent_sum(actual, dbv).decibels() <= bound + 1e-10
+  expect bound.is_near(20.0 * (Level.coherent_sum(known, dbv).linear() + slack).log10(), 1e-10)
 }
 
 test "a bound is what's left when the known sources cancel" {

@@ -27,7 +27,8 @@ test "the sum agrees with adding plain powers" (first: Thousandths, rest: List<T
 }
 
 test "adding silence changes nothing" (thousandths: Thousandths) {
-  level = Level(decibels_of(thousandths), spl)
+  number = decibels_of(thousandths)
+  level = each(Level(number, spl), Level.at_most(number, spl))
   silence = Level.silence(spl)
   expect level.plus_independent(silence) == level
   expect silence.plus_independent(level) == level
@@ -55,6 +56,22 @@ test "levels whose powers wouldn't fit in a float still add" {
 
 test "a sum that includes an upper bound is one" {
   expect "{Level(60.0, spl).plus_independent(Level.at_most(60.0, spl))}" == "at most 63.02 dB SPL"
+}
+
+test "a sum's bound is the sum with each source at its highest" (
+  first: Thousandths,
+  rest: List<(Thousandths, Bool)>,
+) {
+  var sources: List<Level> = [Level.at_most(decibels_of(first), spl)]
+  var power = power_of(decibels_of(first))
+  for (thousandths, is_bound) in rest {
+    decibels = decibels_of(thousandths)
+    sources.push(if is_bound { Level.at_most(decibels, spl) } else { Level(decibels, spl) })
+    power += power_of(decibels)
+  }
+
+  :at_most(bound) = Level.independent_sum(sources, spl).reading() else panic("it should be a bound")
+  expect bound.is_near(decibels_of_power(power), 1e-10)
 }
 
 test "incompatible sources don't add, even if they're silent" {
