@@ -55,6 +55,11 @@ pub fn Reference.new(
 // Returns the reference for levels that have had a frequency weighting, such as a meter's readings
 // in dB(A). They only combine with levels whose weighting has the same name.
 pub fn Reference.weighted(self, name: Str) -> Reference fails AlreadyWeighted {
+  claim succeeds == (@weighting is none)
+  claim if succeeds {
+    result.weighting == name and identical(Reference { ..result, weighting: none }, self)
+  }
+
   if @weighting is some(weighting) { fail AlreadyWeighted { weighting } }
   Reference { ..self, weighting: name }
 }

@@ -138,6 +138,12 @@ pub fn Spectrum.weighted<E>(self, name: Str, gain_for: fn(Band) -> Gain fails E)
     result.reference.weighting == name and identical(result.bands, @bands)
   }
 
+  // Each band gets its gain once.
+  claim if succeeds {
+    identical(result.reference, @reference.weighted(name))
+      and identical(result.magnitudes, @filtered(gain_for).magnitudes)
+  }
+
   reference = @reference.weighted(name)
   Spectrum { ..@filtered(gain_for), reference }
 }
@@ -146,6 +152,13 @@ pub fn Spectrum.weighted<E>(self, name: Str, gain_for: fn(Band) -> Gain fails E)
 pub fn Spectrum.a_weighted(self) -> Spectrum fails AlreadyWeighted | InvalidNumber | OutOfRange {
   claim if @reference.weighting is not none { fails }
   claim if succeeds { result.has_upper_bound() == @has_upper_bound() }
+  claim if succeeds {
+    identical(result.reference, @reference.weighted("A"))
+      and identical(result.bands, @bands)
+      and every i, band in @bands {
+        identical(result.magnitudes[i], @level(i).apply(a_weighting(band.center())).magnitude)
+      }
+  }
 
   @weighted("A", band => a_weighting(band.center()))
 }
@@ -154,6 +167,13 @@ pub fn Spectrum.a_weighted(self) -> Spectrum fails AlreadyWeighted | InvalidNumb
 pub fn Spectrum.c_weighted(self) -> Spectrum fails AlreadyWeighted | InvalidNumber | OutOfRange {
   claim if @reference.weighting is not none { fails }
   claim if succeeds { result.has_upper_bound() == @has_upper_bound() }
+  claim if succeeds {
+    identical(result.reference, @reference.weighted("C"))
+      and identical(result.bands, @bands)
+      and every i, band in @bands {
+        identical(result.magnitudes[i], @level(i).apply(c_weighting(band.center())).magnitude)
+      }
+  }
 
   @weighted("C", band => c_weighting(band.center()))
 }
