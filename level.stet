@@ -53,6 +53,10 @@ pub fn Level.silence(take reference: Reference) -> Level {
 // Makes an upper bound, such as for a reading that's below a meter's range.
 pub fn Level.at_most(decibels: F64, take reference: Reference) -> Level
     fails InvalidNumber | OutOfRange {
+  claim if succeeds {
+    if decibels == -F64.infinity() { result.is_silent() } else { result.is_upper_bound() }
+  }
+
   level = Level(decibels, reference)
   Level { ..level, magnitude: level.magnitude.as_bound() }
 }
@@ -76,6 +80,8 @@ pub fn Level.is_upper_bound(self) -> Bool { @magnitude is :at_most(_) }
 
 // This is the only way to get an upper bound's number, so a caller can't overlook that it's one.
 pub fn Level.reading(self) -> Reading {
+  claim (result is :at_most(_)) == @is_upper_bound() and (result is :silence) == @is_silent()
+
   match @magnitude {
     :silence => :silence
     :known(decibels) => :known(decibels.value())
@@ -145,7 +151,8 @@ pub fn Level.relative_to(self, take reference: Reference) -> Level fails Incompa
 pub fn Level.across_impedance(self, impedance: F64, take reference: Reference) -> Level
     fails Incompatible | InvalidNumber | OutOfRange {
   claim if succeeds {
-    result.reference.quantity != @reference.quantity
+    identical(result.reference, old reference)
+      and result.reference.quantity != @reference.quantity
       and result.reference.weighting == @reference.weighting
       and result.is_silent() == @is_silent()
       and result.is_upper_bound() == @is_upper_bound()

@@ -109,6 +109,24 @@ pub fn compare_numbers(own: F64, limit: F64, reference: Reference) -> Bool {
   answer
 }
 
+// Whatever a bounded level really is, any answer that a comparison gives for the bound is true of
+// it, give or take 2% of the billionth.
+pub fn compare_under_bound(actual: F64, bound: F64, other: F64, reference: Reference) -> Bool {
+  require actual <= bound, bound.abs() <= 1000.0, other.abs() <= 1000.0, actual >= -1000.0
+
+  claim succeeds and result
+
+  bounded = Level.at_most(bound, reference)
+  known = Level(other, reference)
+  is_over = compare_numbers(bound, other, reference)
+  is_under = compare_numbers(other, bound, reference)
+  prove if not is_over { actual - other <= 1.02e-9 }
+  prove if is_under { other - actual >= 0.98e-9 }
+  is_first_true = (not bounded.is_above(known) and actual - other <= 1.02e-9) catch _ { true }
+  is_second_true = (known.is_above(bounded) and other - actual >= 0.98e-9) catch _ { true }
+  is_first_true and is_second_true
+}
+
 pub fn remove_number(total: F64, noise: F64, margin: Margin, reference: Reference) -> Level {
   require total.abs() <= 1000.0, noise.abs() <= 1000.0, margin <= 1000
 

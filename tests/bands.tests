@@ -17,6 +17,7 @@ test "the standard bands have their usual edges and centers" {
   expect third.low.is_near(28.184, 1e-3) and third.high.is_near(35.481, 1e-3)
   expect third.center().is_near(31.623, 1e-3)
   expect Band(0.0, 10.0).center() == 5.0
+  expect Band(10.0, 40.0).center() == 25.0 and Band(10.0, 40.0).nominal() == 25.0
 }
 
 test "narrower bands fill an octave exactly" {
@@ -45,6 +46,6 @@ test "a frequency that no band can have is refused" {
   expect Band(10.0, bad) fails InvalidNumber { .. }
   expect Band(10.0, 10.0) fails InvalidNumber { .. }
   expect Band.standard(:octave, 0.0) fails InvalidNumber { .. }
-  expect Band.series(:octave, 1000.0, 63.0) fails InvalidNumber { .. }
+  expect Band.series(:octave, 1000.0, each(63.0, 999.0)) fails InvalidNumber { .. }
   expect Band.standard(:octave, F64.max_value()) fails OutOfRange {}
 }

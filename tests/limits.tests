@@ -46,6 +46,11 @@ test "a millionth of a decibel over a limit counts" {
   expect Level.at_most(85.000_001, spl).is_above(Level(85.0, spl)) fails :upper_bound
 }
 
+test "so it does after a gain that leaves a float no room for millionths" {
+  gain = Gain(each(1_000_000_000_000, -1_000_000_000_000))
+  expect Level(85.000_001, spl).apply(gain).is_above(Level(85.0, spl).apply(gain))
+}
+
 test "the faintest level is above silence, and silence is above nothing" {
   expect Level(-300.0, dbm).is_above(Level.silence(dbw))
   expect not Level.silence(dbw).is_above(Level(-300.0, dbm))

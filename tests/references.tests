@@ -34,6 +34,7 @@ test "two levels differ by a gain" {
   expect Level(0.0, dbw).gain_over(Level(-3.5, dbm)) == 33.5
   expect Level(1.004, dbm).gain_over(Level(-0.004, dbm)) == 1.01
   expect Level(0.0, dbm).gain_over(Level.silence(dbm)) fails :silence
+  expect Level.silence(dbm).gain_over(each(Level.silence(dbm), Level(0.0, dbm))) fails :silence
   expect Level(0.0, dbm).gain_over(Level.at_most(-90.0, dbm)) fails :upper_bound
 }
 
@@ -95,6 +96,33 @@ test "an amplitude of 2 across an impedance of 8 follows Ohm's law, both ways" {
 test "an impedance doesn't join unrelated references" {
   (from, to) = each((spl, dbm), (dbm, dbw), (dbv, dbu), (dba, levels.sound_intensity))
   expect Level(0.0, from).across_impedance(50.0, to) fails Incompatible { .. }
+}
+
+test "it joins just the listed units, from amplitude to power or back, with one weighting" {
+  related = ["V W", "A W", "V/m W/m²", "A/m W/m²", "Pa W/m²", "m/s W/m²"]
+  var references = List<Reference>()
+  for unit in ["V", "A", "V/m", "A/m", "Pa", "m/s", "m/s²", "W", "W/m²"] {
+    for quantity in levels.Quantity.all {
+      plain = Reference(quantity, 1.0, unit)
+      references.extend([plain, plain.weighted("A"), plain.weighted("C")])
+    }
+  }
+
+  for from in references {
+    for to in references {
+      units = if from.quantity is :amplitude {
+        "{from.unit} {to.unit}"
+      } else {
+        "{to.unit} {from.unit}"
+      }
+
+      if from.quantity != to.quantity and from.weighting == to.weighting and related.has(units) {
+        expect Level(7.0, from).across_impedance(1.0, to) == Level(7.0, to)
+      } else {
+        expect Level(7.0, from).across_impedance(1.0, to) fails Incompatible { .. }
+      }
+    }
+  }
 }
 
 test "an impedance has to be positive and finite" {
