@@ -170,6 +170,7 @@ internal fn Band.is_filled_by(self, parts: [Band]) -> Bool {
 
     invariant reached == if at == 0 { @low } else { parts[at - 1].high }
 
+    // Where the parts don't meet, `reached` is a frequency that none of them holds.
     prove if are_tidy and part.low != reached {
       @low <= reached < @high and not parts.any(other => other.low <= reached < other.high)
     }

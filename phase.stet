@@ -22,7 +22,11 @@ pub fn amplitude_sum(parts: [Part]) -> Magnitude fails OutOfRange {
   claim if parts.all(part => part.magnitude is :silence) { succeeds and result is :silence }
 
   var known = List<Wave>(), worst_case = List<Wave>()
-  for part in parts {
+  for at, part in parts {
+    // The claims can be proved without these, but only by a long search.
+    invariant known.is_empty() == not parts[..at].any(done => done.magnitude is :known(_))
+    invariant worst_case.is_empty() == not parts[..at].any(done => done.magnitude is :at_most(_))
+
     match part.magnitude {
       :silence => {}
       :known(decibels) => known.push(Wave { decibels, degrees: part.degrees.floor_mod(360.0) })

@@ -93,8 +93,8 @@ pub fn round_bound(bound: F64) -> Gain {
   Decibels(bound).rounded_up()
 }
 
-// The next two laws start from the caller's own numbers, so they also cover working out the gap.
-// They leave the same 1% for rounding.
+// The next three laws start from the caller's own numbers, so they also cover working out the gap.
+// They too leave a little room for rounding.
 pub fn compare_numbers(own: F64, limit: F64, reference: Reference) -> Bool {
   require own.abs() <= 1000.0, limit.abs() <= 1000.0
 
@@ -149,9 +149,6 @@ fn gap_between(high: F64, low: F64) -> F64 {
   a = Decibels(high)
   b = Decibels(low)
   gap = a.minus(b)
-  prove (a.value() - high).abs() <= 1e-12
-  prove (b.value() - low).abs() <= 1e-12
-  prove (gap - (a.value() - b.value())).abs() <= 3e-12
   proof errors_add(gap, a.value(), b.value(), high, low)
   gap
 }

@@ -353,7 +353,7 @@ pub fn Spectrum.merged_into(self, wider: [Band], gaps: Gaps = :refused) -> Spect
 
   var magnitudes = List<Magnitude>(), next = 0
   for at, wide in bands {
-    invariant magnitudes.size == at and 0 <= next <= @bands.size
+    // The bands before `next` are in the wide ones that are done, and the rest are above those.
     invariant every i in 0..next { bands[..at].any(done => is_inside(@bands[i], done)) }
     invariant every i in 0..next { at > 0 and @bands[i].high <= bands[at - 1].high }
     invariant if at > 0 and next < @bands.size { bands[at - 1].high <= @bands[next].low }
@@ -363,11 +363,11 @@ pub fn Spectrum.merged_into(self, wider: [Band], gaps: Gaps = :refused) -> Spect
 
     start = next
     while next < @bands.size and @bands[next].low < wide.high {
-      prove every j, other in bands { j == at or not is_inside(@bands[next], other) }
       if not wide.contains(@bands[next]) { fail BandProblem.does_not_fit(@bands[next]) }
       next += 1
     }
 
+    // So the bands that were just passed are the only ones inside this one.
     prove every i, band in @bands { is_inside(band, wide) == (start <= i < next) }
     proof inside_is_a_run(self, wide, start, next, @bands.size)
     if gaps is :refused and not wide.is_filled_by(@bands[start..next]) {
