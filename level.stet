@@ -187,6 +187,7 @@ pub fn Level.gain_over(self, other: Level) -> Gain fails Incompatible | NoNumber
 // decibel. It fails if an upper bound leaves that open.
 pub fn Level.is_above(self, other: Level) -> Bool fails Incompatible | NoNumber | OutOfRange {
   claim (fails Incompatible) == not @reference.is_compatible(other.reference)
+  claim if fails OutOfRange(_) { not (other.relative_to(@reference) succeeds) }
 
   @magnitude.is_above(other.magnitude_in(@reference)) else fail NoNumber.upper_bound
 }
@@ -281,6 +282,7 @@ pub fn Level.minus_background(self, background: Level, margin: Margin = default_
   }
 
   claim if succeeds and background.is_silent() { identical(result, self) }
+  claim if background.is_silent() and @reference.is_compatible(background.reference) { succeeds }
   claim if succeeds and not @is_silent() and (@is_upper_bound() or background.is_upper_bound()) {
     result.is_upper_bound()
   }
