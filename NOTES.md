@@ -30,3 +30,5 @@
 - A band gets the A or C weighting of its exact center, however wide it is, so weight before you merge. The center of a caller's own band is its plain middle.
 - Standard bands are the base-ten ones. A frequency on an edge belongs to the band above.
 - Edges are compared exactly. A merge never splits a band, and refuses one that isn't inside any of the wider bands.
+- Cropping leaves out a band that only touches the range at an edge.
+- Two spectra have the same bands only if those are of the same kind, so a caller's own band isn't the standard one with the same edges.

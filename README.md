@@ -66,19 +66,46 @@ A **Spectrum** has a level for each **Band**. Bands are the standard ones, from 
 A call that can't give a true answer fails, with `Incompatible`, `NoNumber`, `AlreadyWeighted`, `BandProblem`, `InvalidNumber` or `OutOfRange`. NOTES.md has the finer rules.
 
 ## What's proved
+Unless a line says when a call succeeds, it's about the calls that do. Where levels are in references of different sizes, the proofs start from the converted numbers, and converting is only tested.
+
+**Gains and references**
 - Gains add and cancel exactly. A gain moves a level by just its own number, the opposite gain gives back the very same level, and two gains in turn equal their sum.
 - Levels or spectra with incompatible references are never added, subtracted, compared or converted by `relative_to`, and compatible ones are never refused as incompatible.
-- Removing a known background from a known level gives the total as an upper bound if the gap is under the margin, and a known level otherwise. Working out the gap is only tested.
-- One known level is above another exactly when the gap between them is more than a billionth of a decibel. Working out the gap is only tested.
-- A comparison with an upper bound answers exactly when it comes out the same for silence and for the bound itself, and gives that answer. The values in between are only tested.
-- A number within 1,000 dB of its reference, given as an upper bound, is rounded to the lowest hundredth that it isn't over by more than a billionth of a decibel, give or take 1% of that billionth. Printing it, and rounding a bound that was worked out, are only tested.
-- A gain, a new reference, a sum, a weighting, a merge or a total that starts with an upper bound ends with one. So does removing a background from anything but silence. An upper bound is never read by `decibels()` or `linear()`.
-- A silent level stays silent under any gain. An independent sum of levels is silent exactly when all of them are, and removing silence from a level changes nothing.
-- A spectrum's bands never overlap. After `merged_into`, each of them lies inside one of the wider bands. A weighted spectrum can't be weighted again.
+- Converting to a compatible reference of the same size always succeeds, and leaves the number exactly as it was.
 
-The proofs about weighting cover the built-in A and C, and your own curve is only tested.
+**Backgrounds**
+- Removing a known background that's under the margin from a known level always succeeds, and gives the total as an upper bound.
+- Removing one that's clear of the margin gives a known level, or else fails with `OutOfRange`. It doesn't fail for a total within 9 × 10^12 dB of its reference, provided that the correction is between -27 and 0 dB. That the correction always is, and its value, are only tested.
+
+**Comparisons**
+- One known level is above another exactly when the gap between them is more than a billionth of a decibel.
+- A comparison with an upper bound answers exactly when it comes out the same for silence and for the bound itself, and gives that answer.
+
+**Gaps and rounding, for numbers that you give within 1,000 dB of one reference.** Other levels are only tested for these.
+- The gap that decides a comparison, or a background with a margin of up to 1,000 dB, is the difference of your two numbers, give or take 1% of a billionth of a decibel.
+- An answer about an upper bound and a known level is true of every such number under the bound, give or take 2% of that billionth.
+- An upper bound is rounded to the lowest hundredth that it isn't over by more than a billionth, give or take 1% of it. Printing it is only tested.
+
+**Bounds, silence and sums**
+- A gain, a new reference, a sum, a weighting, a merge or a total that starts with an upper bound ends with one. So does removing a background from anything but silence. An upper bound is never read by `decibels()` or `linear()`, and `reading()` always marks it.
+- A silent level stays silent under any gain. An independent sum of levels is silent exactly when all of them are. Removing a compatible silence from a level always succeeds, and changes nothing.
+- `plus_independent` and `plus_coherent` give the same level as `independent_sum` and `coherent_sum` of their two sources.
+
+**Spectra**
+- A spectrum's bands never overlap. Making one keeps each band with its own level, and `rows` and `level_at` give that level back. `cropped` keeps just the bands that reach into the range, unchanged.
+- `apply`, `relative_to`, `plus_independent` and `minus_background` give each band just what that call gives its level, with the same margin. They fail only if it would, or the references are incompatible, or the bands differ.
+- A total is the independent sum of all the bands, each counted once. A merge puts each band inside one of the wider ones, and gives each of those the independent sum of just the bands inside it.
+- Unless you pass `gaps: :silent`, a merge of any width succeeds only if every frequency in the wider bands has a level. A band is only called incomplete if it has such a gap, and `merged_into` only says that a band doesn't fit if it doesn't. That `merged` picks the right standard bands is only tested.
+- A and C give each band the curve's gain at its center, once. A weighted spectrum can't be weighted again, and it stays weighted through a gain, a new reference, a sum, a background, a crop, a merge and a total. Your own curve or filter is only tested.
 
 ## What's only tested
-Every number that comes from a logarithm is only tested: sums, background corrections, the size of an upper bound, changes of reference, band edges, and the levels of merged bands. The tests compare them with plain textbook formulas on generated inputs, and the A and C weightings with the published tables. That a quantity is never above itself is tested too, by reaching it in different ways and references.
+Every number that comes from a logarithm is only tested: sums, background corrections, the size of an upper bound, changes of reference, band edges, and the weighting curves. The tests compare them with plain textbook formulas on generated inputs, and the A and C weightings with the standard's formulas and published tables. These are only tested too:
+- A quantity is never above itself, when it's reached in different ways and references.
+- Adding silence to a level changes nothing, and sources cancel to silence only at 240 dB down.
+- Each ready-made reference has its standard size, quantity and unit, and `across_impedance` joins just the units that it lists.
+- Valid bands and levels are accepted when a spectrum is made, weighted or merged.
 
-Two internal assumptions are checked at run time: that waves in phase don't cancel, and that a band's number is small. Adding or multiplying gains panics beyond about 9 × 10^16 dB, as any integer overflow does.
+The compiler refuses a level that's used as a gain, an operator on levels, and a change to a level's reference from outside. test/misuse.sh checks that it still does, and `stet test --scripts` runs that.
+
+## What's checked at run time
+Two internal assumptions are checked on every call, and would panic: that waves in phase don't cancel, and that a band's number is small. Adding or multiplying gains panics beyond about 9 × 10^16 dB, as any integer overflow does.
