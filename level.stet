@@ -142,6 +142,10 @@ pub fn Level.relative_to(self, take reference: Reference) -> Level fails Incompa
       and result.is_upper_bound() == @is_upper_bound()
   }
 
+  claim if @reference.is_compatible(old reference) and @reference.size == (old reference).size {
+    succeeds and identical(result.magnitude, @magnitude)
+  }
+
   Level { magnitude: @magnitude_in(reference), reference }
 }
 
