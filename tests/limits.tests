@@ -3,7 +3,7 @@ import ./helpers { Thousandths, decibels_of }
 
 fn are_tied(a: Level, b: Level) -> Bool { not a.is_above(b) and not b.is_above(a) }
 
-fn added_in_turn(source: Level, count: Int) -> Level {
+fn added_in_turn(source: Level, count: u8) -> Level {
   var sum = Level.silence(source.reference)
   for _ in 0..count { sum = sum.plus_independent(source) }
   sum
