@@ -141,3 +141,11 @@ test "a merge agrees with a plain search" (
   total = spectrum.total().linear()
   expect merged.total().linear().is_near(total, total * 1e-12)
 }
+
+test "a sliver that ends on a standard edge is merged into the band below it, and no other" {
+  // Nineteen bins of 1000/19 Hz end a hair under 1000, so cutting the next one there leaves this.
+  sliver = Band(19.0 * (1000.0 / 19.0), 1000.0)
+  wide = Band.standard(:sixth_octave, 950.0)
+  spectrum = Spectrum([Band(wide.low, sliver.low), sliver], [60.0, -100.0], spl)
+  expect spectrum.merged(:sixth_octave, each(levels.Gaps.all)).bands == [wide]
+}
