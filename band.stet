@@ -57,6 +57,9 @@ pub fn Band.series(width: Width, from: F64, to: F64) -> List<Band>
 // Returns the geometric middle of a standard band, and the plain middle of any other, as for a
 // channel or the bin of a Fourier transform.
 pub fn Band.center(self) -> F64 {
+  // Looking up a band by its center finds that band, and not the one above.
+  claim if @width is none { @low <= result < @high }
+
   if @width is none { @low + (@high - @low) / 2.0 } else { @low.sqrt() * @high.sqrt() }
 }
 

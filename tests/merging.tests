@@ -149,3 +149,30 @@ test "a sliver that ends on a standard edge is merged into the band below it, an
   spectrum = Spectrum([Band(wide.low, sliver.low), sliver], [60.0, -100.0], spl)
   expect spectrum.merged(:sixth_octave, each(levels.Gaps.all)).bands == [wide]
 }
+
+// Returns the float that's so many floats above a positive one.
+fn floats_above(hertz: F64, count: Int) -> F64 { F64.from_bits(u64(Int(hertz.bits()) + count)) }
+
+test "a merge gives just the standard band that holds a band, and refuses one that none holds" (
+  width: Width,
+  octaves_up: i8,
+) {
+  wide = Band.standard(width, 1000.0 * F64(2.0).pow(F64(octaves_up)))
+  var edges: List<F64> = [0.0, wide.center()]
+  for count in -2..=2 {
+    edges.extend([floats_above(wide.low, count), floats_above(wide.high, count)])
+  }
+
+  nearby = Band.series(width, wide.low / 2.0, wide.high * 2.0)
+  for low in edges {
+    for high in edges.filter(edge => edge > low) {
+      band = Band(low, high)
+      spectrum = Spectrum([band], [60.0], spl)
+      if nearby.first_where(outer => is_inside(band, outer)) is some(holder) {
+        expect spectrum.merged(width, gaps: :silent) == Spectrum([holder], [60.0], spl)
+      } else {
+        expect spectrum.merged(width, gaps: :silent) fails BandProblem.does_not_fit(band)
+      }
+    }
+  }
+}
