@@ -60,7 +60,10 @@ pub fn Band.center(self) -> F64 {
   // Looking up a band by its center finds that band, and not the one above.
   claim if @width is none { @low <= result < @high }
 
-  if @width is none { @low + (@high - @low) / 2.0 } else { @low.sqrt() * @high.sqrt() }
+  middle = if @width is none { @low + (@high - @low) / 2.0 } else { @low.sqrt() * @high.sqrt() }
+
+  // In a band that's one float wide, the middle can round up to the edge, which isn't in the band.
+  if middle < @high { middle } else { @low }
 }
 
 // The digits of the names of a decade's third octaves.
