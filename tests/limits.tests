@@ -182,3 +182,11 @@ test "a bound of just a billionth of a decibel isn't rounded up, and any more is
   expect "{Level.at_most(1e-9, spl)}" == "at most 0.00 dB SPL"
   expect "{Level.at_most(1.000_000_000_000_001e-9, spl)}" == "at most 0.01 dB SPL"
 }
+
+test "millions of faint sources added one at a time are at the limit that their powers come to" {
+  set_time_limit(120s)
+  faint = Level.from_linear(1e-15, dbw)
+  var sum = Level.from_linear(1.0, dbw)
+  for _ in 0..2_200_000 { sum = sum.plus_independent(faint) }
+  expect are_tied(sum, Level.from_linear(1.000_000_002_2, dbw))
+}
