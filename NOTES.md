@@ -1,7 +1,7 @@
 # Notes
 
 ## Open questions about the spec
-- **What if rounding itself comes to more than a billionth of a decibel?** It can when sources cancel to about 100 dB below themselves, or when tens of millions of very faint ones are added one at a time. Rules 8 and 9 then disagree, and `is_above` goes by the numbers that the levels hold, as rule 9 says.
+- **What if rounding itself comes to more than a billionth of a decibel?** It can when sources cancel to about 100 dB below themselves, or when billions of very faint ones are added one at a time. Rules 8 and 9 then disagree, and `is_above` goes by the numbers that the levels hold, as rule 9 says.
 
 ## Rules that must always hold
 1. Gains add and cancel exactly, both among themselves and on a level.

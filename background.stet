@@ -36,7 +36,9 @@ pub fn correction(gap: F64) -> F64 {
   // The least margin is a hundredth, where the source is about 26.4 dB below the total.
   tested claim if gap >= 0.009 { -27.0 <= result <= 0.0 }
 
-  // This is 1 - 10^(-gap / 10), in a form that keeps its digits when the gap is small.
-  share = -(-gap / 10.0 * F64(10.0).ln()).expm1()
-  10.0 * share.log10()
+  // The source's share of the power is 1 - e^exponent. The first form keeps its digits when that's
+  // near 0, and the second when it's near 1.
+  ln_10 = F64(10.0).ln()
+  exponent = -gap / 10.0 * ln_10
+  10.0 * if gap < 3.0 { (-exponent.expm1()).log10() } else { (-exponent.exp()).log1p() / ln_10 }
 }

@@ -65,7 +65,7 @@ pub fn highest(parts: [Magnitude]) -> Decibels? {
 }
 
 // Adds by power. Each power is taken as a fraction of the highest, so none can overflow, and their
-// sum is rounded once, so their order doesn't matter.
+// sum is exact, so their order doesn't matter.
 pub fn power_sum(parts: [Magnitude]) -> Magnitude fails OutOfRange {
   claim if succeeds {
     (result is :silence) == parts.all(part => part is :silence)
@@ -78,6 +78,15 @@ pub fn power_sum(parts: [Magnitude]) -> Magnitude fails OutOfRange {
     if part.ceiling() is some(decibels) { power.add(F64(10.0).pow(decibels.minus(top) / 10.0)) }
   }
 
-  sum = top.shifted(10.0 * power.value().log10())
+  sum = top.shifted(in_decibels(power))
   if parts.any(part => part is :at_most(_)) { :at_most(sum) } else { :known(sum) }
+}
+
+// Converts a positive ratio of powers, along with the part that a float would round off. That can
+// be most of what a faint source added, and a running sum would lose it again at every step.
+pub fn in_decibels(ratio: math.ExactSum) -> F64 {
+  rounded = ratio.value()
+  var remainder = copy ratio
+  remainder.add(-rounded)
+  10.0 * (rounded.log10() + remainder.value() / rounded / F64(10.0).ln())
 }

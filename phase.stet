@@ -2,7 +2,7 @@
 
 import math
 import ./decibels { Decibels }
-import ./magnitude { Magnitude }
+import ./magnitude { Magnitude, in_decibels }
 import ./numbers { OutOfRange }
 
 // What's left of a cancellation is only trusted if it's more than this fraction of the amplitudes
@@ -58,7 +58,15 @@ fn superpose(waves: [Wave]) -> Decibels? fails OutOfRange {
     gross += amplitude
   }
 
-  net = in_phase.value().hypot(quadrature.value())
-  if net <= gross * rounding_noise { return none }
-  top.decibels.shifted(20.0 * net.log10())
+  along = in_phase.value()
+  across = quadrature.value()
+  if along.hypot(across) <= gross * rounding_noise { return none }
+
+  // What `along` rounded off may be all of a faint wave, so the power has to include it.
+  in_phase.add(-along)
+  var power = math.ExactSum.new()
+  power.add_product(along, along)
+  power.add_product(2.0 * along, in_phase.value())
+  power.add_product(across, across)
+  top.decibels.shifted(in_decibels(power))
 }
