@@ -82,6 +82,7 @@ Unless a line says when a call succeeds, it's about the calls that do. Where lev
 - A comparison with an upper bound answers exactly when it comes out the same for silence and for the bound itself, and gives that answer.
 
 **Gaps and rounding, for numbers that you give within 1,000 dB of one reference.** Other levels are only tested for these.
+- `decibels()` and `reading()` give back the number that a level or a bound was made from, give or take a trillionth of a decibel.
 - The gap that decides a comparison, or a background with a margin of up to 1,000 dB, is the difference of your two numbers, give or take 1% of a billionth of a decibel.
 - An answer about an upper bound and a known level is true of every such number under the bound, give or take 2% of that billionth.
 - An upper bound is rounded to the lowest hundredth that it isn't over by more than a billionth, give or take 1% of it. Printing it is only tested.

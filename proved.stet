@@ -3,7 +3,7 @@
 import ./background { Margin, correction }
 import ./decibels { Decibels }
 import ./gain { Gain }
-import ./level { Level, NoNumber }
+import ./level { Level, NoNumber, Reading }
 import ./reference { Reference }
 
 pub proof fn gains_add_and_cancel(a: Gain, b: Gain) {
@@ -80,6 +80,23 @@ fn at_lowest(level: Level) -> Level {
 fn at_highest(level: Level) -> Level {
   :at_most(bound) = level.magnitude else return level
   Level.from_magnitude(:known(bound), level.reference)
+}
+
+// The laws above are about the numbers that levels hold. This ties those to what a caller reads.
+pub fn read_back(number: F64, reference: Reference) -> (F64, Reading, Reading) {
+  require number.abs() <= 1000.0
+
+  claim succeeds and (result.0 - number).abs() <= 1e-12
+  claim if succeeds {
+    result.1 is :known(found) and (found - number).abs() <= 1e-12
+  }
+
+  claim if succeeds {
+    result.2 is :at_most(found) and (found - number).abs() <= 1e-12
+  }
+
+  known = Level(number, reference)
+  (known.decibels(), known.reading(), Level.at_most(number, reference).reading())
 }
 
 // A bound is rounded to the lowest hundredth that it isn't over by more than a billionth of a
