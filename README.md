@@ -48,7 +48,7 @@ A **Level** is silence, a known number of decibels or an upper bound. It has no 
 | Change the reference | `relative_to(reference)`, or between power and amplitude `across_impedance(ohms, reference)` |
 | Compare | `gain_over(other)`, `is_above(other)` |
 
-In `is_above`, two numbers within **a billionth of a decibel** of each other count as equal, whether they're known levels or upper bounds. So 0.4 W after a gain of 10 dB isn't above a limit of 4 W, though rounding leaves their numbers a hair apart. Rounding can exceed a billionth in extreme cases, such as sources that cancel to about 100 dB below themselves.
+In `is_above`, two numbers within **a billionth of a decibel** of each other count as equal, whether they're known levels or upper bounds. So 0.4 W after a gain of 10 dB isn't above a limit of 4 W, though rounding leaves their numbers a hair apart. Rounding can exceed a billionth in extreme cases, such as sources that cancel to about 90 dB below themselves.
 
 An upper bound that's no more than a billionth of a decibel over a whole hundredth prints as that hundredth, and any other is rounded up.
 
@@ -97,11 +97,14 @@ Unless a line says when a call succeeds, it's about the calls that do. Where lev
 - `apply`, `relative_to`, `plus_independent` and `minus_background` give each band just what that call gives its level, with the same margin. They fail only if it would, or the references are incompatible, or the bands differ.
 - A total is the independent sum of all the bands, each counted once. A merge puts each band inside one of the wider ones, and gives each of those the independent sum of just the bands inside it.
 - Unless you pass `gaps: :silent`, a merge of any width succeeds only if every frequency in the wider bands has a level. A band is only called incomplete if it has such a gap, and `merged_into` only says that a band doesn't fit if it doesn't. That `merged` picks the right standard bands is only tested.
+- The center of a band of your own is inside it.
 - A and C give each band the curve's gain at its center, once. A weighted spectrum can't be weighted again, and it stays weighted through a gain, a new reference, a sum, a background, a crop, a merge and a total. Your own curve or filter is only tested.
 
 ## What's only tested
-Every number that comes from a logarithm is only tested: sums, background corrections, the size of an upper bound, changes of reference, band edges, and the weighting curves. The tests compare them with plain textbook formulas on generated inputs, and the A and C weightings with the standard's formulas and published tables. These are only tested too:
+Every number that comes from a logarithm is only tested: sums, background corrections, the size of an upper bound, changes of reference, conversions to and from linear values and ratios, band edges, and the weighting curves. The tests compare them with plain textbook formulas on generated inputs, and the A and C weightings with the standard's formulas and published tables. These are only tested too:
 - A quantity is never above itself, when it's reached in different ways and references.
+- Very faint sources or backgrounds don't make a running sum drift.
+- `gain_over` gives the nearest gain, and a band's center is its middle.
 - Adding silence to a level changes nothing, and sources cancel to silence only at 240 dB down.
 - Each ready-made reference has its standard size, quantity and unit, and `across_impedance` joins just the units that it lists.
 - Valid bands and levels are accepted when a spectrum is made, weighted or merged.
@@ -109,4 +112,4 @@ Every number that comes from a logarithm is only tested: sums, background correc
 The compiler refuses a level that's used as a gain, an operator on levels, and a change to a level's reference from outside. test/misuse.sh checks that it still does, and `stet test --scripts` runs that.
 
 ## What's checked at run time
-Two internal assumptions are checked on every call, and would panic: that waves in phase don't cancel, and that a band's number is small. Adding or multiplying gains panics beyond about 9 × 10^16 dB, as any integer overflow does.
+Two internal assumptions are checked on every call, and would panic: that waves in phase don't cancel, and that a band's number is small. Adding or multiplying gains panics beyond about 9 × 10^16 dB, as any integer overflow does. Passing a margin that isn't above 0 panics too, so check one from outside with `Margin.of`.
