@@ -63,6 +63,11 @@ A **Spectrum** has a level for each **Band**. Bands are the standard ones, from 
 | Merge it into wider bands | `merged(:octave)`, `merged_into(bands)`. If part of a wider band has no level, these fail unless you pass `gaps: :silent` |
 | Work a band at a time | `apply`, `relative_to`, `plus_independent`, `minus_background` |
 
+Three things can give you a wrong number with no error:
+- **A total doesn't notice missing bands.** It covers just those that it's given, so check that yours span the range that you need.
+- **Weight before you merge.** A band gets the weighting of its center, however wide it is. Thirds of 80, 60 and 60 dB from 25 to 40 Hz make 35.85 dB(A) if they're weighted first, and 40.65 if they're merged first.
+- **Use standard bands for octaves** and their fractions, from `Band.standard` or `Band.series`. A band of your own is weighted at its plain middle, so `Band(22.4, 45.0)` comes out 1.4 dB(A) above the standard 31.5 Hz octave.
+
 A call that can't give a true answer fails, with `Incompatible`, `NoNumber`, `AlreadyWeighted`, `BandProblem`, `InvalidNumber` or `OutOfRange`. NOTES.md has the finer rules.
 
 ## What's proved
