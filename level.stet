@@ -6,7 +6,8 @@ import ./numbers { InvalidNumber, OutOfRange, check_positive, power_of_ten }
 import ./phase
 import ./reference { Incompatible, Reference }
 
-// An absolute level, which is silence, a known number of decibels or an upper bound.
+// An absolute level, which is silence, a known number of decibels or an upper bound. A bound has a
+// lower end too, which may be silence.
 // `==` compares how two levels are written, so 30 dBm isn't equal to 0 dBW.
 pub type Level { pub readonly reference: Reference, internal magnitude: Magnitude }
 
@@ -33,7 +34,7 @@ Level is Shown {
     match @magnitude {
       :silence => "silence"
       :known(decibels) => "{decibels.whole} {@reference}"
-      :at_most(decibels) => "at most {decibels.rounded_up()} {@reference}"
+      :bound(_, decibels) => "at most {decibels.rounded_up()} {@reference}"
     }
   }
 }
@@ -50,7 +51,8 @@ pub fn Level.silence(take reference: Reference) -> Level {
   Level { reference, magnitude: :silence }
 }
 
-// Makes an upper bound, such as for a reading that's below a meter's range.
+// Makes an upper bound, such as for a reading that's below a meter's range. Its lower end is
+// silence.
 pub fn Level.at_most(decibels: F64, take reference: Reference) -> Level
     fails InvalidNumber | OutOfRange {
   claim if succeeds {
@@ -76,16 +78,27 @@ internal fn Level.from_magnitude(magnitude: Magnitude, take reference: Reference
 
 pub fn Level.is_silent(self) -> Bool { @magnitude is :silence }
 
-pub fn Level.is_upper_bound(self) -> Bool { @magnitude is :at_most(_) }
+pub fn Level.is_upper_bound(self) -> Bool { @magnitude is :bound(_, _) }
 
-// This is the only way to get an upper bound's number, so a caller can't overlook that it's one.
+// This is the only way to get a bound's upper end, so a caller can't overlook that it's one.
 pub fn Level.reading(self) -> Reading {
   claim (result is :at_most(_)) == @is_upper_bound() and (result is :silence) == @is_silent()
 
   match @magnitude {
     :silence => :silence
     :known(decibels) => :known(decibels.value())
-    :at_most(decibels) => :at_most(decibels.value())
+    :bound(_, upper) => :at_most(upper.value())
+  }
+}
+
+// Returns the least that the level can be, in decibels from its reference. That's a known level's
+// own number, and minus infinity for silence.
+pub fn Level.lower_end(self) -> F64 {
+  match @magnitude {
+    :silence | :bound(none, _) => -F64.infinity()
+    :known(decibels) => decibels.value()
+    // The ends are rounded separately, so two that nearly meet could come out the wrong way round.
+    :bound(some(lower), upper) => min(lower.value(), upper.value())
   }
 }
 
@@ -183,7 +196,7 @@ pub fn Level.gain_over(self, other: Level) -> Gain fails Incompatible | NoNumber
   match (@magnitude, other.magnitude_in(@reference)) {
     (:known(to), :known(from)) => to.gain_over(from)
     (:silence, _) | (_, :silence) => fail NoNumber.silence
-    (:at_most(_), _) | (_, :at_most(_)) => fail NoNumber.upper_bound
+    (:bound(_, _), _) | (_, :bound(_, _)) => fail NoNumber.upper_bound
   }
 }
 

@@ -5,30 +5,28 @@ import ./decibels { Decibels, tolerance }
 import ./gain { Gain }
 import ./numbers { OutOfRange }
 
-// An upper bound stands for some value from silence up to the bound.
-pub type Magnitude = silence | known(Decibels) | at_most(Decibels)
+// A bound stands for some value between its two ends. A lower end of none is silence.
+pub type Magnitude = silence | known(Decibels) | bound(lower: Decibels?, upper: Decibels)
 
 pub fn Magnitude.apply(self, gain: Gain) -> Magnitude fails OutOfRange {
   match self {
     :silence => :silence
     :known(decibels) => :known(decibels.apply(gain))
-    :at_most(decibels) => :at_most(decibels.apply(gain))
+    :bound(lower, upper) => :bound(lower.map(end => end.apply(gain)), upper.apply(gain))
   }
 }
 
-// Nothing is below silence, so silence stays as it is.
+// Returns a bound from silence up to this one's upper end. Nothing is below silence, so silence
+// stays as it is.
 pub fn Magnitude.as_bound(self) -> Magnitude {
-  match self {
-    :silence => :silence
-    :known(decibels) | :at_most(decibels) => :at_most(decibels)
-  }
+  if @ceiling() is some(upper) { :bound(none, upper) } else { :silence }
 }
 
 pub fn Magnitude.shifted(self, offset: F64) -> Magnitude fails OutOfRange {
   match self {
     :silence => :silence
     :known(decibels) => :known(decibels.shifted(offset))
-    :at_most(decibels) => :at_most(decibels.shifted(offset))
+    :bound(lower, upper) => :bound(lower.map(end => end.shifted(offset)), upper.shifted(offset))
   }
 }
 
@@ -36,7 +34,16 @@ pub fn Magnitude.shifted(self, offset: F64) -> Magnitude fails OutOfRange {
 pub fn Magnitude.ceiling(self) -> Decibels? {
   match self {
     :silence => none
-    :known(decibels) | :at_most(decibels) => decibels
+    :known(decibels) | :bound(_, decibels) => decibels
+  }
+}
+
+// Returns the least that the value can be, or none for silence.
+pub fn Magnitude.floor(self) -> Decibels? {
+  match self {
+    :silence => none
+    :known(decibels) => decibels
+    :bound(lower, _) => lower
   }
 }
 
@@ -50,36 +57,44 @@ pub fn Magnitude.is_above(self, other: Magnitude) -> Bool? {
   if self is :known(_) { true } else { none }
 }
 
-// Returns the highest value or bound, or none if they're all silent.
-pub fn highest(parts: [Magnitude]) -> Decibels? {
-  claim (result is none) == parts.all(part => part is :silence)
+// Adds by power, and gives a bound if any part is one.
+pub fn power_sum(parts: [Magnitude]) -> Magnitude fails OutOfRange {
+  claim if succeeds {
+    (result is :silence) == parts.all(part => part is :silence)
+      and (result is :bound(_, _)) == parts.any(part => part is :bound(_, _))
+  }
+
+  upper = sum_of_ends(parts, part => part.ceiling()) else return :silence
+  if not parts.any(part => part is :bound(_, _)) { return :known(upper) }
+  :bound(sum_of_ends(parts, part => part.floor()), upper)
+}
+
+// Adds one end of each part by power, or returns none if those are all silence. Each power is taken
+// as a fraction of the highest, so none can overflow, and their sum is exact, so their order
+// doesn't matter.
+fn sum_of_ends(parts: [Magnitude], end_of: pure fn(Magnitude) -> Decibels?) -> Decibels?
+    fails OutOfRange {
+  top = try highest(parts, end_of)
+  var power = math.ExactSum.new()
+  for part in parts {
+    if end_of(part) is some(decibels) { power.add(F64(10.0).pow(decibels.minus(top) / 10.0)) }
+  }
+
+  top.shifted(in_decibels(power))
+}
+
+// Returns the highest of one end of each part, or none if those are all silence.
+fn highest(parts: [Magnitude], end_of: pure fn(Magnitude) -> Decibels?) -> Decibels? {
+  claim (result is none) == parts.all(part => end_of(part) is none)
 
   var top: Decibels? = none
   for part in parts {
-    decibels = part.ceiling() else continue
+    decibels = end_of(part) else continue
     if top is some(so_far) and decibels.minus(so_far) <= 0.0 { continue }
     top = decibels
   }
 
   top
-}
-
-// Adds by power. Each power is taken as a fraction of the highest, so none can overflow, and their
-// sum is exact, so their order doesn't matter.
-pub fn power_sum(parts: [Magnitude]) -> Magnitude fails OutOfRange {
-  claim if succeeds {
-    (result is :silence) == parts.all(part => part is :silence)
-      and (result is :at_most(_)) == parts.any(part => part is :at_most(_))
-  }
-
-  top = highest(parts) else return :silence
-  var power = math.ExactSum.new()
-  for part in parts {
-    if part.ceiling() is some(decibels) { power.add(F64(10.0).pow(decibels.minus(top) / 10.0)) }
-  }
-
-  sum = top.shifted(in_decibels(power))
-  if parts.any(part => part is :at_most(_)) { :at_most(sum) } else { :known(sum) }
 }
 
 // Converts a positive ratio of powers, along with the part that a float would round off. That can

@@ -16,7 +16,7 @@ data Wave { decibels: Decibels, degrees: F64 }
 // Adds by amplitude and phase. Each phase has to be finite.
 pub fn amplitude_sum(parts: [Part]) -> Magnitude fails OutOfRange {
   claim if succeeds {
-    (result is :at_most(_)) == parts.any(part => part.magnitude is :at_most(_))
+    (result is :bound(_, _)) == parts.any(part => part.magnitude is :bound(_, _))
   }
 
   claim if parts.all(part => part.magnitude is :silence) { succeeds and result is :silence }
@@ -25,12 +25,12 @@ pub fn amplitude_sum(parts: [Part]) -> Magnitude fails OutOfRange {
   for at, part in parts {
     // The claims can be proved without these, but only by a long search.
     invariant known.is_empty() == not parts[..at].any(done => done.magnitude is :known(_))
-    invariant worst_case.is_empty() == not parts[..at].any(done => done.magnitude is :at_most(_))
+    invariant worst_case.is_empty() == not parts[..at].any(done => done.magnitude is :bound(_, _))
 
     match part.magnitude {
       :silence => {}
       :known(decibels) => known.push(Wave { decibels, degrees: part.degrees.floor_mod(360.0) })
-      :at_most(decibels) => worst_case.push(Wave { decibels, degrees: 0.0 })
+      :bound(_, decibels) => worst_case.push(Wave { decibels, degrees: 0.0 })
     }
   }
 
@@ -42,7 +42,7 @@ pub fn amplitude_sum(parts: [Part]) -> Magnitude fails OutOfRange {
   // A source that's only bounded can't be counted on to cancel anything, so it's taken to be in
   // phase with the rest.
   if known_sum is some(decibels) { worst_case.push(Wave { decibels, degrees: 0.0 }) }
-  :at_most(superpose(worst_case) else panic("waves that are all in phase don't cancel"))
+  :bound(none, superpose(worst_case) else panic("waves that are all in phase don't cancel"))
 }
 
 // Returns none if there are no waves, or they cancel.

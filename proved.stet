@@ -47,7 +47,7 @@ pub fn remove_known_background(total: Level, background: Level, margin: Margin) 
     if is_clear {
       source.magnitude is :known(_)
     } else {
-      source.magnitude is :at_most(bound) and identical(bound, both)
+      source.magnitude is :bound(none, bound) and identical(bound, both)
     }
   )
 }
@@ -78,7 +78,7 @@ fn at_lowest(level: Level) -> Level {
 }
 
 fn at_highest(level: Level) -> Level {
-  :at_most(bound) = level.magnitude else return level
+  :bound(_, bound) = level.magnitude else return level
   Level.from_magnitude(:known(bound), level.reference)
 }
 

@@ -231,8 +231,9 @@ pub fn Spectrum.minus_background(
   claim (fails Incompatible) == not @reference.is_compatible(background.reference)
   claim if succeeds {
     every i, total in @magnitudes {
-      if total is :at_most(_) or (total is :known(_) and background.magnitudes[i] is :at_most(_)) {
-        result.magnitudes[i] is :at_most(_)
+      if total is :bound(_, _)
+          or (total is :known(_) and background.magnitudes[i] is :bound(_, _)) {
+        result.magnitudes[i] is :bound(_, _)
       }
     }
   }
@@ -357,8 +358,8 @@ pub fn Spectrum.merged_into(self, wider: [Band], gaps: Gaps = :refused) -> Spect
     invariant every i in 0..next { bands[..at].any(done => is_inside(@bands[i], done)) }
     invariant every i in 0..next { at > 0 and @bands[i].high <= bands[at - 1].high }
     invariant if at > 0 and next < @bands.size { bands[at - 1].high <= @bands[next].low }
-    invariant magnitudes.any(sum => sum is :at_most(_))
-      == @magnitudes[..next].any(part => part is :at_most(_))
+    invariant magnitudes.any(sum => sum is :bound(_, _))
+      == @magnitudes[..next].any(part => part is :bound(_, _))
     invariant every j in 0..at { identical(magnitudes[j], @sum_inside(bands[j])) }
 
     start = next
@@ -439,7 +440,7 @@ spec fn Spectrum.lines_up_with(self, other: Spectrum) -> Bool {
 }
 
 spec fn Spectrum.has_upper_bound(self) -> Bool {
-  @magnitudes.any(magnitude => magnitude is :at_most(_))
+  @magnitudes.any(magnitude => magnitude is :bound(_, _))
 }
 
 fn Spectrum.magnitudes_in(self, reference: Reference) -> List<Magnitude>

@@ -1,5 +1,5 @@
-import levels { Incompatible, Level, dba, dbm, dbv, dbw, spl }
-import ./helpers { Thousandths, decibels_of, decibels_of_power, power_of }
+import levels { Band, Incompatible, Level, Spectrum, dba, dbm, dbv, dbw, spl }
+import ./helpers { Thousandths, decibels_of, decibels_of_power, plus_at_most, power_of }
 
 test "two independent sources at 60 dB make about 63, for power and for amplitude" {
   source = Level(60.0, each(spl, dbm))
@@ -80,4 +80,30 @@ test "incompatible sources don't add, even if they're silent" {
   expect level.plus_independent(other) fails Incompatible { .. }
   expect Level.independent_sum([level, other], spl) fails Incompatible { .. }
   expect Level.independent_sum([other], spl) fails Incompatible { .. }
+}
+
+test "the lower end of a sum, a merge or a total is the sum with each source at its lowest" (
+  first: Thousandths,
+  rest: List<(Thousandths?, Thousandths?)>,
+) {
+  var sources: List<Level> = [Level(decibels_of(first), spl)]
+  var power = power_of(decibels_of(first))
+  for (known, bound) in rest {
+    lowest = known.map(n => decibels_of(n)) else -F64.infinity()
+    sources.push(plus_at_most(lowest, bound.map(n => decibels_of(n)) else -F64.infinity()))
+    power += power_of(lowest)
+  }
+
+  sum = Level.independent_sum(sources, spl)
+  expect sum.lower_end().is_near(decibels_of_power(power), 1e-10)
+
+  rows = List.filled_by(sources.size, i => (Band(F64(i), F64(i + 1)), sources[i]))
+  spectrum = Spectrum.from_levels(rows, spl)
+  expect spectrum.total() == sum
+  expect spectrum.merged_into([Band(0.0, F64(sources.size))]).level_at(0.0) == sum
+}
+
+test "a lower end isn't lost beside an upper end that's far above it" {
+  sum = plus_at_most(-5000.0, 5000.0)
+  expect sum.plus_independent(sum).lower_end().is_near(-5000.0 + 3.0103, 1e-4)
 }

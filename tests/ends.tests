@@ -1,0 +1,81 @@
+import levels { Band, Gain, Level, OutOfRange, Spectrum, dbm, dbv, dbw, spl }
+import ./helpers { Thousandths, decibels_of, plus_at_most, upper_end }
+
+test "a known level or silence is its own lower end, and a plain bound's is silence" {
+  expect Level(60.125, spl).lower_end() == 60.125
+  expect Level.silence(spl).lower_end() == -F64.infinity()
+  expect Level.at_most(60.0, spl).lower_end() == -F64.infinity()
+}
+
+test "a faint bound leaves a loud source as the lower end" {
+  expect plus_at_most(100.0, 40.0).lower_end() == 100.0
+}
+
+test "however close its ends, a bound is still a bound" {
+  sum = plus_at_most(100.0, each(40.0, -300.0, -1e13))
+  expect sum.is_upper_bound() and sum.reading() is :at_most(_)
+  expect sum.decibels() fails :upper_bound
+  expect sum.linear() fails :upper_bound
+  expect sum.gain_over(Level(0.0, spl)) fails :upper_bound
+  expect Level(0.0, spl).gain_over(sum) fails :upper_bound
+  expect sum != Level(100.0, spl)
+}
+
+test "a lower end is never over its upper end, even by rounding" {
+  for thousandths in 99_000..101_000 {
+    for faint in [-300.0, -70.0, -60.0, -55.0] {
+      sum = plus_at_most(decibels_of(thousandths), faint)
+      for level in [sum, sum.plus_independent(Level(97.0, spl))] {
+        expect level.lower_end() <= upper_end(level)
+      }
+    }
+  }
+}
+
+test "silence, or a gain and its opposite, leave both ends as they were" {
+  sum = plus_at_most(100.0, 40.0)
+  silence = Level.silence(spl)
+  expect sum.plus_independent(silence) == sum and silence.plus_independent(sum) == sum
+  expect sum.minus_background(silence) == sum
+  expect sum.apply(3.25).apply(-3.25) == sum
+}
+
+// The calls that move a level.
+type Move = gain | reference | impedance | a_weighting | c_weighting | own_weighting | filter
+
+fn moved(level: Level, move: Move, gain: Gain) -> Level {
+  spectrum = Spectrum.from_levels([(Band.standard(:octave, 63.0), level)], dbm)
+  match move {
+    :gain => level.apply(gain)
+    :reference => level.relative_to(dbw)
+    :impedance => level.across_impedance(50.0, dbv)
+    :a_weighting => spectrum.a_weighted().total()
+    :c_weighting => spectrum.c_weighted().total()
+    :own_weighting => spectrum.weighted("mine", _ => gain).total()
+    :filter => spectrum.filtered(_ => gain).total()
+  }
+}
+
+test "each end of a bound moves as a known level does" (
+  known: Thousandths,
+  bound: Thousandths,
+  hundredths: i16,
+) {
+  move = each(Move.all)
+  gain = Gain.units(hundredths)
+  before = plus_at_most(decibels_of(known), decibels_of(bound), dbm)
+  after = moved(before, move, gain)
+  shift = moved(Level(0.0, dbm), move, gain).decibels()
+  expect after.is_upper_bound()
+  expect after.lower_end().is_near(decibels_of(known) + shift, 1e-12)
+  expect upper_end(after).is_near(upper_end(before) + shift, 1e-12)
+  expect moved(Level.at_most(0.0, dbm), move, gain).lower_end() == -F64.infinity()
+}
+
+test "a lower end that can't be stored is refused, and isn't dropped" {
+  sum = plus_at_most(-1e13, 0.0, dbm)
+  expect sum.lower_end() == -1e13
+  expect sum.apply(0.01).apply(-0.01) == sum
+  expect sum.apply(-0.01) fails OutOfRange {}
+  expect sum.relative_to(dbw) fails OutOfRange {}
+}
