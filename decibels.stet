@@ -34,6 +34,10 @@ pub fn Decibels.rounded_up(self) -> Gain {
   if @rest > tolerance { @whole + 0.01 } else { @whole }
 }
 
+pub fn Decibels.rounded_down(self) -> Gain {
+  if @rest < -tolerance { @whole - 0.01 } else { @whole }
+}
+
 pub fn Decibels.apply(self, gain: Gain) -> Decibels fails OutOfRange {
   sum = gain.checked_add(@whole) else fail OutOfRange {}
   Decibels { whole: Whole.of(sum) else fail OutOfRange {}, rest: @rest }

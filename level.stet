@@ -28,13 +28,15 @@ NoNumber is Shown {
   }
 }
 
-// A bound is rounded up, so that what's printed is still a bound, to a billionth of a decibel.
+// A bound's ends are rounded outward, so that what's printed still holds, to a billionth of a
+// decibel.
 Level is Shown {
   fn text(self) -> Text {
     match @magnitude {
       :silence => "silence"
       :known(decibels) => "{decibels.whole} {@reference}"
-      :bound(_, decibels) => "at most {decibels.rounded_up()} {@reference}"
+      :bound(none, upper) => "at most {upper.rounded_up()} {@reference}"
+      :bound(some(lower), upper) => "{lower.rounded_down()} to {upper.rounded_up()} {@reference}"
     }
   }
 }

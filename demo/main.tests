@@ -15,9 +15,9 @@ test "the demo prints its tour" {
       over the noise: 25.25 dB
       plus a fan:     a level in dB SPL can't be used as one in dBm
     A pump, without its background
-      125 Hz octave:  at most 48.56 dB SPL, A-weighted
+      125 Hz octave:  48.05 to 48.56 dB SPL, A-weighted
       250 Hz octave:  65.56 dB SPL, A-weighted
       500 Hz octave:  63.83 dB SPL, A-weighted
-      total:          at most 67.84 dB SPL, A-weighted
+      total:          67.83 to 67.84 dB SPL, A-weighted
     """
 }

@@ -9,6 +9,7 @@ test "a known level or silence is its own lower end, and a plain bound's is sile
 
 test "a faint bound leaves a loud source as the lower end" {
   expect plus_at_most(100.0, 40.0).lower_end() == 100.0
+  expect "{plus_at_most(100.0, 40.0)}" == "100.00 to 100.01 dB SPL"
 }
 
 test "however close its ends, a bound is still a bound" {
@@ -38,6 +39,12 @@ test "silence, or a gain and its opposite, leave both ends as they were" {
   expect sum.plus_independent(silence) == sum and silence.plus_independent(sum) == sum
   expect sum.minus_background(silence) == sum
   expect sum.apply(3.25).apply(-3.25) == sum
+}
+
+test "a gain, a new reference and an impedance move both ends" {
+  sum = plus_at_most(30.0, 20.0, dbm)
+  expect "{sum.apply(-3.25).relative_to(dbw)}" == "-3.25 to -2.83 dBW"
+  expect "{sum.across_impedance(50.0, dbv)}" == "16.98 to 17.41 dBV"
 }
 
 // The calls that move a level.
@@ -78,4 +85,25 @@ test "a lower end that can't be stored is refused, and isn't dropped" {
   expect sum.apply(0.01).apply(-0.01) == sum
   expect sum.apply(-0.01) fails OutOfRange {}
   expect sum.relative_to(dbw) fails OutOfRange {}
+}
+
+test "a bound prints both ends, even if they round to the same hundredth" {
+  expect "{plus_at_most(60.0, 60.0)}" == "60.00 to 63.02 dB SPL"
+  expect "{plus_at_most(60.0, -300.0)}" == "60.00 to 60.00 dB SPL"
+  expect "{plus_at_most(-0.001, -300.0, dbm)}" == "-0.01 to 0.00 dBm"
+}
+
+test "a lower end prints as the highest hundredth that it isn't under by more than a billionth" (
+  thousandths: Thousandths,
+) {
+  hundredths = thousandths / 10
+  trillionths = each(-5_000_000_000, -1010, -990, -5, 0, 5, 1010, 5_000_000_000)
+  bound = plus_at_most(F64(hundredths) / 100.0 + F64(trillionths) / 1e12, 500.0)
+  printed = Gain.units(if trillionths >= -1000 { hundredths } else { hundredths - 1 })
+  expect "{bound}" == "{printed} to 500.00 dB SPL"
+}
+
+test "a lower end just a billionth under a hundredth isn't rounded down, and any lower is" {
+  expect "{plus_at_most(-1e-9, 500.0)}" == "0.00 to 500.00 dB SPL"
+  expect "{plus_at_most(-1.000_000_000_000_001e-9, 500.0)}" == "-0.01 to 500.00 dB SPL"
 }

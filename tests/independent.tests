@@ -55,7 +55,7 @@ test "levels whose powers wouldn't fit in a float still add" {
 }
 
 test "a sum that includes an upper bound is one" {
-  expect "{Level(60.0, spl).plus_independent(Level.at_most(60.0, spl))}" == "at most 63.02 dB SPL"
+  expect "{Level(60.0, spl).plus_independent(Level.at_most(60.0, spl))}" == "60.00 to 63.02 dB SPL"
 }
 
 test "a sum's bound is the sum with each source at its highest" (

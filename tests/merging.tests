@@ -78,7 +78,7 @@ test "only the wider band that holds a bound becomes one" {
   ]
 
   merged = Spectrum.from_levels(rows, dbm).merged_into([Band(2.0, 3.0), Band(0.0, 2.0)])
-  expect merged.rows().map(row => "{row.1}") == ["at most 13.02 dBm", "10.00 dBm"]
+  expect merged.rows().map(row => "{row.1}") == ["10.00 to 13.02 dBm", "10.00 dBm"]
 }
 
 test "cropping keeps the bands that reach into the range" {

@@ -72,7 +72,7 @@ test "a band that's too close to its background is a bound, and then so is the t
   source = total.minus_background(background)
   expect source.rows().map(row => "{row.1}")
     == ["69.54 dB SPL", "58.35 dB SPL", "at most 50.00 dB SPL"]
-  expect "{source.total()}" == "at most 69.91 dB SPL"
+  expect "{source.total()}" == "69.86 to 69.91 dB SPL"
   expect total.minus_background(background, margin: 6).level_at(1000.0) == Level.at_most(60.0, spl)
 }
 
