@@ -203,7 +203,7 @@ pub fn Level.gain_over(self, other: Level) -> Gain fails Incompatible | NoNumber
 }
 
 // Whether this level is higher than another, such as a limit, by more than a billionth of a
-// decibel. It fails if an upper bound leaves that open.
+// decibel. It fails if that depends on where a bound lies between its ends.
 pub fn Level.is_above(self, other: Level) -> Bool fails Incompatible | NoNumber | OutOfRange {
   claim (fails Incompatible) == not @reference.is_compatible(other.reference)
   claim if fails OutOfRange(_) { not (other.relative_to(@reference) succeeds) }

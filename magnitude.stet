@@ -47,14 +47,18 @@ pub fn Magnitude.floor(self) -> Decibels? {
   }
 }
 
-// Returns none if the answer depends on where a value lies under its bound.
+// Returns none if the answer depends on where a value lies between its ends.
 pub fn Magnitude.is_above(self, other: Magnitude) -> Bool? {
-  own = @ceiling() else return false
-  if other.ceiling() is some(limit) and own.minus(limit) <= tolerance {
-    return if other is :known(_) { false } else { none }
-  }
+  is_surely_above = exceeds(@floor(), other.ceiling())
+  may_be_above = exceeds(@ceiling(), other.floor())
+  if is_surely_above == may_be_above { is_surely_above } else { none }
+}
 
-  if self is :known(_) { true } else { none }
+// Whether one end is above another by more than rounding. An end of none is silence.
+fn exceeds(end: Decibels?, other: Decibels?) -> Bool {
+  own = end else return false
+  limit = other else return true
+  own.minus(limit) > tolerance
 }
 
 // Adds by power, and gives a bound if any part is one.

@@ -74,7 +74,8 @@ pub fn compare_best_and_worst(level: Level, limit: Level) -> Bool {
 }
 
 fn at_lowest(level: Level) -> Level {
-  if level.is_upper_bound() { Level.silence(level.reference) } else { level }
+  :bound(lower, _) = level.magnitude else return level
+  Level.from_magnitude(if lower is some(end) { :known(end) } else { :silence }, level.reference)
 }
 
 fn at_highest(level: Level) -> Level {

@@ -1,4 +1,4 @@
-import levels { Band, Gain, Level, OutOfRange, Spectrum, dbm, dbv, dbw, spl }
+import levels { Band, Gain, Level, OutOfRange, Spectrum, dba, dbm, dbv, dbw, spl }
 import ./helpers { Thousandths, decibels_of, plus_at_most, upper_end }
 
 test "a known level or silence is its own lower end, and a plain bound's is silence" {
@@ -106,4 +106,58 @@ test "a lower end prints as the highest hundredth that it isn't under by more th
 test "a lower end just a billionth under a hundredth isn't rounded down, and any lower is" {
   expect "{plus_at_most(-1e-9, 500.0)}" == "0.00 to 500.00 dB SPL"
   expect "{plus_at_most(-1.000_000_000_000_001e-9, 500.0)}" == "-0.01 to 500.00 dB SPL"
+}
+
+test "a loud source and a faint bound are above a lower limit, and not above a higher one" {
+  sum = plus_at_most(100.0, 40.0)
+  expect sum.is_above(Level(85.0, spl))
+  expect not sum.is_above(Level(101.0, spl))
+  expect sum.is_above(Level(100.0, spl)) fails :upper_bound
+  expect not Level(100.0, spl).is_above(sum)
+}
+
+test "two bounds compare if they're apart, and not if they overlap" {
+  p = plus_at_most(60.0, 60.0)
+  q = plus_at_most(70.0, 70.0)
+  r = plus_at_most(62.0, 50.0)
+  expect q.is_above(p) and not p.is_above(q)
+  expect p.is_above(r) fails :upper_bound
+  expect r.is_above(p) fails :upper_bound
+}
+
+test "a bound with a lower end is above silence, and a plain bound may not be" {
+  expect plus_at_most(-300.0, 40.0).is_above(Level.silence(spl))
+  expect Level.at_most(40.0, spl).is_above(Level.silence(spl)) fails :upper_bound
+}
+
+test "a lower end has to clear a limit by more than a billionth, in any reference" (
+  thousandths: Thousandths,
+) {
+  trillionths = each(-1010, -990, 0, 990, 1010)
+  bound = plus_at_most(decibels_of(thousandths) + F64(trillionths) / 1e12, 500.0, dbm)
+  end = decibels_of(thousandths) - 30.0
+  limit = each(Level(end, dbw), Level.at_most(end, dbw))
+  if trillionths > 1000 {
+    expect bound.is_above(limit)
+  } else {
+    expect bound.is_above(limit) fails :upper_bound
+  }
+
+  if trillionths >= -1000 {
+    expect not limit.is_above(bound)
+  } else {
+    expect limit.is_above(bound) fails :upper_bound
+  }
+}
+
+test "a machine is above its limit, though one band is lost in the background" {
+  octaves = Band.series(:octave, 250.0, 1000.0)
+  machine = Spectrum(octaves, [60.0, 82.0, 88.0], spl)
+    .minus_background(Spectrum(octaves, [59.0, 62.0, 58.0], spl))
+  expect machine.rows().map(row => "{row.1}")
+    == ["at most 60.00 dB SPL", "81.96 dB SPL", "88.00 dB SPL"]
+
+  total = machine.a_weighted().total()
+  expect "{total}" == "88.48 to 88.49 dB SPL, A-weighted"
+  expect total.is_above(Level(85.0, dba))
 }

@@ -1,4 +1,5 @@
 import levels { Gain, Incompatible, Level, Reference, dba, dbc, dbm, dbu, dbv, dbw, spl }
+import ./helpers { plus_at_most }
 
 test "the usual conversions" {
   expect Level(30.0, dbm).relative_to(dbw) == Level(0.0, dbw)
@@ -48,16 +49,16 @@ fn possible_values(level: Level) -> List<F64> {
   match level.reading() {
     :silence => [-F64.infinity()]
     :known(decibels) => [decibels]
-    :at_most(decibels) => [-F64.infinity(), decibels]
+    :at_most(decibels) => [level.lower_end(), decibels]
   }
 }
 
 test "a comparison answers exactly when every possible value agrees" {
   samples = [-F64.infinity(), 10.0, 10.001, 20.0].flat_map(
     decibels => List.filled(1, Level(decibels, spl)) + [Level.at_most(decibels, spl)]
-  )
-  left = samples[each(0..8)]
-  right = samples[each(0..8)]
+  ) + [plus_at_most(10.0, 0.0), plus_at_most(10.001, 20.0), plus_at_most(20.0, 0.0)]
+  left = samples[each(0..11)]
+  right = samples[each(0..11)]
   answers = possible_values(left).flat_map(a => possible_values(right).map(b => a > b))
   if answers.has(true) and answers.has(false) {
     expect left.is_above(right) fails :upper_bound
