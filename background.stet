@@ -13,11 +13,17 @@ pub const default_margin: Margin = 3
 
 pub fn subtract(total: Magnitude, background: Magnitude, margin: Margin) -> Magnitude
     fails OutOfRange {
-  match (total, background) {
-    (_, :silence) => total
-    (:known(both), :known(noise)) if is_clear(both, noise, margin) => :known(source_in(both, noise))
-    // All that's sure is that the source is no more than the total.
-    else => total.as_bound()
+  noise = background.ceiling() else return total
+  upper = total.ceiling() else return :silence
+
+  // The source is never more than the total. It's least with the lowest total and the most noise.
+  lower = total.floor() else return :bound(none, upper)
+  if not is_clear(lower, noise, margin) { return :bound(none, upper) }
+  source = source_in(lower, noise)
+  if total is :known(_) and background is :known(_) {
+    :known(source)
+  } else {
+    :bound(source, upper)
   }
 }
 

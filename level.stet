@@ -292,7 +292,8 @@ fn Level.part_in(self, reference: Reference, degrees: F64) -> phase.Part
 
 // Returns the level of a source alone, given this total and the independent background in it. If
 // the total isn't at least `margin` above the background, or either is only a bound, the result is
-// the total, marked as an upper bound.
+// a bound up to the total's upper end. Its lower end is silence, unless the total's lower end is at
+// least `margin` above the background's upper end.
 pub fn Level.minus_background(self, background: Level, margin: Margin = default_margin) -> Level
     fails Incompatible | OutOfRange {
   claim (fails Incompatible) == not @reference.is_compatible(background.reference)

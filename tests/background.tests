@@ -1,5 +1,5 @@
 import levels { Gain, Incompatible, Level, Margin, OutOfRange, dba, dbm, dbw, spl }
-import ./helpers { Thousandths, decibels_of, decibels_of_power, power_of }
+import ./helpers { Thousandths, decibels_of, decibels_of_power, plus_at_most, power_of, upper_end }
 
 test "the textbook corrections" {
   (gap, correction) = each((3.0, 3.0206), (6.0, 1.2563), (10.0, 0.4576), (20.0, 0.0436))
@@ -85,10 +85,49 @@ test "a silent background changes nothing, and a silent total holds no source" {
   expect silence.minus_background(each(level, silence, Level.at_most(60.0, spl))) == silence
 }
 
-test "a bound on either side leaves the total as a bound" {
+test "a bound on either side leaves the total as the upper end" {
   bound = Level.at_most(60.0, spl)
   expect bound.minus_background(Level(40.0, spl)) == bound
-  expect Level(60.0, spl).minus_background(Level.at_most(40.0, spl)) == bound
+  expect Level(60.0, spl).minus_background(Level.at_most(40.0, spl)).reading() == bound.reading()
+}
+
+test "a bounded background leaves a lower end, if it's clear of the margin" {
+  total = Level(60.0, spl)
+  expect "{total.minus_background(Level.at_most(50.0, spl))}" == "59.54 to 60.00 dB SPL"
+  expect "{total.minus_background(Level.at_most(57.0, spl))}" == "56.97 to 60.00 dB SPL"
+
+  source = total.minus_background(each(Level.at_most(58.0, spl), Level(58.5, spl)))
+  expect "{source}" == "at most 60.00 dB SPL" and source.lower_end() == -F64.infinity()
+}
+
+test "so does a bounded total" {
+  expect "{plus_at_most(100.0, 40.0).minus_background(Level(90.0, spl))}"
+    == "99.54 to 100.01 dB SPL"
+}
+
+test "the lower end is the total's lower end less the background's upper end, at any margin" (
+  total: Thousandths,
+  steps: u16,
+) {
+  margin = Margin.of(Gain.units(Int(steps) + 1)) else panic("it's positive")
+  beyond = each(-5000, -1, 0, 1, 5000)
+  both = decibels_of(total)
+  noise = F64(total - margin.units * 10 - beyond) / 1000.0
+  half = noise - decibels_of_power(2.0)
+  (measured, background) = each(
+    (Level(both, dbm), Level.at_most(noise, dbm)),
+    (Level(both, dbm), plus_at_most(half - 30.0, half - 30.0, dbw)),
+    (plus_at_most(both, both + 20.0, dbm), Level(noise, dbm)),
+    (plus_at_most(both, both + 20.0, dbm), plus_at_most(half, half, dbm)),
+  )
+
+  source = measured.minus_background(background, margin)
+  expect source.reading() == :at_most(upper_end(measured))
+  if beyond < 0 {
+    expect source.lower_end() == -F64.infinity()
+  } else {
+    expect source.lower_end().is_near(decibels_of_power(power_of(both) - power_of(noise)), 1e-10)
+  }
 }
 
 test "an incompatible background isn't removed" {
