@@ -2,7 +2,7 @@
 
 import math
 import ./decibels { Decibels }
-import ./magnitude { Magnitude, in_decibels }
+import ./magnitude { Magnitude, highest, in_decibels }
 import ./numbers { OutOfRange }
 
 // What's left of a cancellation is only trusted if it's more than this fraction of the amplitudes
@@ -21,28 +21,53 @@ pub fn amplitude_sum(parts: [Part]) -> Magnitude fails OutOfRange {
 
   claim if parts.all(part => part.magnitude is :silence) { succeeds and result is :silence }
 
-  var known = List<Wave>(), worst_case = List<Wave>()
+  var known = List<Wave>(), sources = List<Magnitude>()
   for at, part in parts {
     // The claims can be proved without these, but only by a long search.
     invariant known.is_empty() == not parts[..at].any(done => done.magnitude is :known(_))
-    invariant worst_case.is_empty() == not parts[..at].any(done => done.magnitude is :bound(_, _))
+    invariant sources.is_empty() == not parts[..at].any(done => done.magnitude is :bound(_, _))
 
     match part.magnitude {
       :silence => {}
       :known(decibels) => known.push(Wave { decibels, degrees: part.degrees.floor_mod(360.0) })
-      :bound(_, decibels) => worst_case.push(Wave { decibels, degrees: 0.0 })
+      :bound(_, _) => sources.push(part.magnitude)
     }
   }
 
   known_sum = superpose(known)
-  if worst_case.is_empty() {
+  if sources.is_empty() {
     return if known_sum is some(sum) { :known(sum) } else { :silence }
   }
 
-  // A source that's only bounded can't be counted on to cancel anything, so it's taken to be in
-  // phase with the rest.
-  if known_sum is some(decibels) { worst_case.push(Wave { decibels, degrees: 0.0 }) }
-  :bound(none, superpose(worst_case) else panic("waves that are all in phase don't cancel"))
+  // Phases are set aside from here on, so the ends hold whatever the bounded sources' phases are.
+  if known_sum is some(sum) { sources.push(:known(sum)) }
+  :bound(least_sum(sources), greatest_sum(sources))
+}
+
+// Takes the sources to be at their upper ends and in phase. They can't all be silent.
+fn greatest_sum(sources: [Magnitude]) -> Decibels fails OutOfRange {
+  waves = sources.filter_map(source => Wave { decibels: try source.ceiling(), degrees: 0.0 })
+  superpose(waves) else panic("waves that are all in phase don't cancel")
+}
+
+// Takes the highest lower end, and sets the other sources against it at their upper ends. Returns
+// none if they could cancel it.
+fn least_sum(sources: [Magnitude]) -> Decibels? fails OutOfRange {
+  top = try highest(sources, source => source.floor())
+  top_at = sources.find_where(source => source.floor() == top)
+  var left = math.ExactSum.new(), gross = 1.0
+  left.add(1.0)
+  for at, source in sources {
+    if at != top_at and source.ceiling() is some(decibels) {
+      // This may overflow to infinity, which rightly leaves nothing.
+      amplitude = F64(10.0).pow(decibels.minus(top) / 20.0)
+      left.add(-amplitude)
+      gross += amplitude
+    }
+  }
+
+  if left.value() <= gross * rounding_noise { return none }
+  top.shifted(2.0 * in_decibels(left))
 }
 
 // Returns none if there are no waves, or they cancel.

@@ -1,6 +1,6 @@
 import levels { Incompatible, InvalidNumber, Level, Phasor, dba, dbm, dbv, dbw, spl }
 import math
-import ./helpers { Thousandths, decibels_of, power_of }
+import ./helpers { Thousandths, decibels_of, plus_at_most, power_of }
 
 test "two sources at 60 dB, at each phase" {
   source = Level(60.0, each(spl, dbm))
@@ -85,7 +85,7 @@ test "the sum agrees with the law of cosines" (waves: List<(Thousandths, i16)>) 
 
 test "adding silence at any phase changes nothing" (thousandths: Thousandths, degrees: i16) {
   number = decibels_of(thousandths)
-  level = each(Level(number, spl), Level.at_most(number, spl))
+  level = each(Level(number, spl), Level.at_most(number, spl), plus_at_most(number, 40.0))
   expect level.plus_coherent(Level.silence(spl), F64(degrees)) == level
   expect Level.silence(spl).plus_coherent(level, F64(degrees)) == level
 }
@@ -134,6 +134,66 @@ test "a bound is what's left when the known sources cancel" {
   ]
 
   expect Level.coherent_sum(sources, spl) == bound
+}
+
+test "a sum with phases keeps a lower end, unless its sources could cancel" {
+  level = Level(60.0, spl)
+  sum = plus_at_most(100.0, 40.0)
+  expect "{level.plus_coherent(Level.at_most(40.0, spl), 180.0)}" == "59.08 to 60.83 dB SPL"
+  expect "{level.plus_coherent(Level.at_most(60.0, spl), 0.0)}" == "at most 66.03 dB SPL"
+  expect "{sum.plus_coherent(Level(80.0, spl), 90.0)}" == "99.08 to 100.83 dB SPL"
+  expect sum.plus_coherent(Level.silence(spl), 90.0) == sum
+}
+
+test "a source that may be far stronger, or just as strong, may cancel the rest" {
+  sum = plus_at_most(60.0, 40.0)
+  other = each(Level.at_most(70.0, spl), Level.at_most(1e12, spl), sum, Level(60.0, spl))
+  expect sum.plus_coherent(other, 0.0).lower_end() == -F64.infinity()
+  expect other.plus_coherent(sum, 0.0).lower_end() == -F64.infinity()
+}
+
+test "a source's own upper end doesn't count against it" {
+  sum = plus_at_most(60.0, each(70.0, 1e12)).plus_coherent(Level(40.0, spl), 0.0)
+  expect sum.lower_end().is_near(59.0849, 1e-4)
+}
+
+test "a lower end is silence only if what's left is 240 dB below the amplitudes" {
+  // These are 1.9 and 2.1 trillionths short of an amplitude of 1, so the two come to about 2.
+  volt = Level(0.0, dbv)
+  expect volt.plus_coherent(Level.at_most(-1.65e-11, dbv), 0.0).lower_end() == -F64.infinity()
+  expect volt.plus_coherent(Level.at_most(-1.824e-11, dbv), 0.0).lower_end().is_near(-233.56, 0.01)
+}
+
+// A source of 0 to 127.5 dB. With a spread, it's a bound that has that source as its lower end.
+data Spread { halves: u8, centidegrees: i16, spread: u8? }
+
+test "the lower end is the highest lower end less the other upper ends, with the known as one" (
+  a: Spread,
+  rest: List<Spread>,
+) {
+  var given: List<Phasor> = [Phasor { level: Level.at_most(0.0, dbv), degrees: 0.0 }]
+  var ends: List<(F64, F64)> = [(0.0, 1.0)], x = 0.0, y = 0.0, scale = 1.0
+  for source in rest + [a] {
+    decibels = F64(source.halves) / 2.0
+    degrees = F64(source.centidegrees) / 100.0
+    power = power_of(decibels)
+    scale += power.sqrt()
+    if source.spread is some(spread) {
+      given.push(Phasor { level: plus_at_most(decibels, F64(spread) / 2.0, dbv), degrees })
+      ends.push((power.sqrt(), (power + power_of(F64(spread) / 2.0)).sqrt()))
+    } else {
+      given.push(Phasor { level: Level(decibels, dbv), degrees })
+      x += power.sqrt() * degrees.to_radians().cos()
+      y += power.sqrt() * degrees.to_radians().sin()
+    }
+  }
+
+  ends.push((x.hypot(y), x.hypot(y)))
+  ends.sort_by(end => -end.0)
+  left = ends[0].0 - ends[1..].sum(end => end.1)
+  expect power_of(Level.coherent_sum(given, dbv).lower_end())
+    .sqrt()
+    .is_near(max(left, 0.0), scale * 1e-11)
 }
 
 test "an incompatible source, or a phase that isn't finite, is refused" {
