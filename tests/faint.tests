@@ -20,8 +20,12 @@ fn Pair.faint(self) -> Level { @level().apply(Gain.units(-10 * @tenths_below)) }
 // Whether the result is the level with its power changed by a fraction. It may be off by two
 // billionths of a billionth of a decibel, and by a trillionth of the faint source's `strength`.
 fn Pair.is_changed_by(self, result: Level, fraction: F64, strength: F64) -> Bool {
+  not result.is_upper_bound() and @has_lower_end_changed_by(result, fraction, strength)
+}
+
+fn Pair.has_lower_end_changed_by(self, result: Level, fraction: F64, strength: F64) -> Bool {
   // With the gain taken off, a float has room for such a small change.
-  moved = result.apply(-Gain.units(@gain)).decibels() - @start()
+  moved = result.apply(-Gain.units(@gain)).lower_end() - @start()
 
   // This is 10 log10(1 + fraction), in a form that never adds the fraction to 1.
   expected = 20.0 * (fraction / (2.0 + fraction)).atanh() / F64(10.0).ln()
@@ -44,4 +48,13 @@ test "a faint source at any phase adds just its own amplitude" (pair: Pair, degr
 test "a faint background takes away just its own power" (pair: Pair) {
   power = power_of(-pair.below())
   expect pair.is_changed_by(pair.level().minus_background(pair.faint()), -power, power)
+}
+
+test "a faint bound lowers a lower end by just what it could take away" (pair: Pair) {
+  power = power_of(-pair.below())
+  amplitude = power.sqrt()
+  bound = Level.at_most(pair.start(), dbw).apply(Gain.units(pair.gain - 10 * pair.tenths_below))
+  sum = pair.level().plus_coherent(bound, 0.0)
+  expect pair.has_lower_end_changed_by(sum, amplitude * (amplitude - 2.0), amplitude)
+  expect pair.has_lower_end_changed_by(pair.level().minus_background(bound), -power, power)
 }
