@@ -61,6 +61,8 @@ pub fn Level.at_most(decibels: F64, take reference: Reference) -> Level
     if decibels == -F64.infinity() { result.is_silent() } else { result.is_upper_bound() }
   }
 
+  claim if succeeds { result.lower_end() == -F64.infinity() }
+
   level = Level(decibels, reference)
   Level { ..level, magnitude: level.magnitude.as_bound() }
 }
@@ -96,6 +98,12 @@ pub fn Level.reading(self) -> Reading {
 // Returns the least that the level can be, in decibels from its reference. That's a known level's
 // own number, and minus infinity for silence.
 pub fn Level.lower_end(self) -> F64 {
+  claim match @reading() {
+    :silence => result == -F64.infinity()
+    :known(decibels) => result == decibels
+    :at_most(upper) => result <= upper
+  }
+
   match @magnitude {
     :silence | :bound(none, _) => -F64.infinity()
     :known(decibels) => decibels.value()
@@ -125,18 +133,11 @@ pub fn Level.linear(self) -> F64 fails NoNumber | OutOfRange {
 
 // Returns the level after a gain or a loss. The opposite gain gives back exactly this level.
 pub fn Level.apply(self, gain: Gain) -> Level fails OutOfRange {
-  // The level moves by just the gain's hundredths, unless that takes it beyond 10^13 dB.
-  claim if @magnitude.ceiling() is some(before) {
-    if (before.whole.units + gain.units).abs() > 1_000_000_000_000_000 {
-      fails
-    } else {
-      succeeds
-        and result.magnitude.ceiling() is some(after)
-        and after.whole.units == before.whole.units + gain.units
-        and identical(after.rest, before.rest)
-    }
-  } else {
-    succeeds
+  // Each end moves by just the gain's hundredths, unless that takes one beyond 10^13 dB.
+  claim succeeds == (has_room(@magnitude.floor(), gain) and has_room(@magnitude.ceiling(), gain))
+  claim if succeeds {
+    is_moved(@magnitude.floor(), gain, result.magnitude.floor())
+      and is_moved(@magnitude.ceiling(), gain, result.magnitude.ceiling())
   }
 
   claim if succeeds {
@@ -146,6 +147,18 @@ pub fn Level.apply(self, gain: Gain) -> Level fails OutOfRange {
   }
 
   Level { reference: @reference, magnitude: @magnitude.apply(gain) }
+}
+
+spec fn has_room(end: Decibels?, gain: Gain) -> Bool {
+  decibels = end else return true
+  (decibels.whole.units + gain.units).abs() <= 1_000_000_000_000_000
+}
+
+spec fn is_moved(end: Decibels?, gain: Gain, moved: Decibels?) -> Bool {
+  before = end else return moved is none
+  moved is some(after)
+    and after.whole.units == before.whole.units + gain.units
+    and identical(after.rest, before.rest)
 }
 
 // Returns the same physical level in another reference, so 30 dBm becomes 0 dBW.
@@ -223,6 +236,11 @@ pub fn Level.independent_sum(sources: [Level], take reference: Reference) -> Lev
     identical(result.reference, old reference)
       and result.is_silent() == sources.all(source => source.is_silent())
       and result.is_upper_bound() == sources.any(source => source.is_upper_bound())
+  }
+
+  // No bound, however wide, takes away the lower end that another source gives the sum.
+  claim if succeeds {
+    (result.magnitude.floor() is none) == sources.all(source => source.magnitude.floor() is none)
   }
 
   Level { magnitude: power_sum(sources.map(source => source.magnitude_in(reference))), reference }

@@ -52,6 +52,44 @@ pub fn remove_known_background(total: Level, background: Level, margin: Margin) 
   )
 }
 
+// If either is a bound, removing a background keeps the total's upper end. The lower end is the
+// least that's left of the total at its lowest, less the background at its highest.
+pub fn remove_with_bound(total: Level, background: Level, margin: Margin) -> ProofOnly<Bool> {
+  claim if succeeds { result }
+
+  if not total.is_upper_bound() and not background.is_upper_bound() { return proof_only(true) }
+  source = total.minus_background(background, margin)
+  least = at_lowest(total).minus_background(at_highest(background), margin)
+  proof_only(
+    identical(at_highest(source), at_highest(total))
+      and identical(at_lowest(source), at_lowest(least))
+  )
+}
+
+// A new reference does to each end what it would do to a known level.
+pub fn convert_ends(level: Level, reference: Reference) -> ProofOnly<Bool> {
+  claim if succeeds { result }
+
+  converted = level.relative_to(reference)
+  lowest = at_lowest(level).relative_to(reference)
+  highest = at_highest(level).relative_to(reference)
+  proof_only(has_ends(converted, lowest, highest))
+}
+
+// So does an impedance.
+pub fn convert_ends_across(level: Level, impedance: F64, reference: Reference) -> ProofOnly<Bool> {
+  claim if succeeds { result }
+
+  converted = level.across_impedance(impedance, reference)
+  lowest = at_lowest(level).across_impedance(impedance, reference)
+  highest = at_highest(level).across_impedance(impedance, reference)
+  proof_only(has_ends(converted, lowest, highest))
+}
+
+spec fn has_ends(level: Level, lowest: Level, highest: Level) -> Bool {
+  identical(at_lowest(level), lowest) and identical(at_highest(level), highest)
+}
+
 // One known level is above another exactly when it's higher by more than a billionth of a decibel.
 pub fn compare_known_levels(level: Level, limit: Level) -> ProofOnly<Bool> {
   claim if succeeds { result }
@@ -100,6 +138,13 @@ pub fn read_back(number: F64, reference: Reference) -> (F64, Reading, Reading) {
   (known.decibels(), known.reading(), Level.at_most(number, reference).reading())
 }
 
+// A bound's lower end reads back too.
+pub fn read_back_lower_end(span: Span, reference: Reference) -> F64 {
+  claim succeeds and (result - span.lower).abs() <= 2e-12
+
+  span.bound(reference).lower_end()
+}
+
 // A bound is rounded to the lowest hundredth that it isn't over by more than a billionth of a
 // decibel. The 1% on either side of that is room for these claims' own floats to round.
 pub fn round_bound(bound: F64) -> Gain {
@@ -111,7 +156,17 @@ pub fn round_bound(bound: F64) -> Gain {
   Decibels(bound).rounded_up()
 }
 
-// The next three laws start from the caller's own numbers, so they also cover working out the gap.
+// A lower end is rounded to the highest hundredth that it isn't under by more than a billionth.
+pub fn round_lower_end(end: F64) -> Gain {
+  require end.abs() <= 1000.0
+
+  claim if succeeds { F64(result) - end <= 1.01e-9 }
+  claim if succeeds { (F64(result) + 0.01) - end >= 0.99e-9 }
+
+  Decibels(end).rounded_down()
+}
+
+// The next four laws start from the caller's own numbers, so they also cover working out the gap.
 // They too leave a little room for rounding.
 pub fn compare_numbers(own: F64, limit: F64, reference: Reference) -> Bool {
   require own.abs() <= 1000.0, limit.abs() <= 1000.0
@@ -143,6 +198,28 @@ pub fn compare_under_bound(actual: F64, bound: F64, other: F64, reference: Refer
   is_first_true = (not bounded.is_above(known) and actual - other <= 1.02e-9) catch _ { true }
   is_second_true = (known.is_above(bounded) and other - actual >= 0.98e-9) catch _ { true }
   is_first_true and is_second_true
+}
+
+// Whatever two bounds really are between their ends, any answer that comparing them gives is true,
+// give or take 2% of the billionth.
+pub fn compare_between_ends(own: Span, other: Span, reference: Reference) -> Bool? {
+  claim succeeds
+  claim if succeeds and result == true { own.actual - other.actual >= 0.98e-9 }
+  claim if succeeds and result == false { own.actual - other.actual <= 1.02e-9 }
+
+  is_surely_above = compare_numbers(own.lower, other.upper, reference)
+  may_be_above = compare_numbers(own.upper, other.lower, reference)
+  prove if is_surely_above { own.actual - other.actual >= 0.98e-9 }
+  prove if not may_be_above { own.actual - other.actual <= 1.02e-9 }
+  own.bound(reference).is_above(other.bound(reference)) catch NoNumber(_) { return none }
+}
+
+// The ends of a bound, and the value that it really has.
+pub data Span { lower: F64, actual: F64, upper: F64 }
+  where -1000.0 <= lower <= actual <= upper <= 1000.0
+
+fn Span.bound(self, reference: Reference) -> Level {
+  Level.from_magnitude(:bound(Decibels(@lower), Decibels(@upper)), reference)
 }
 
 pub fn remove_number(total: F64, noise: F64, margin: Margin, reference: Reference) -> Level {
