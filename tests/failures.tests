@@ -1,4 +1,4 @@
-import levels { Band, Level, Spectrum, dba, dbm, spl }
+import levels { Band, Level, Spectrum, dba, dbm, dbu, dbv, dbw, spl }
 
 fn message_of<T: Owned, E: Shown>(call: fn() -> T fails E) -> Text {
   _ = call() catch e { return "{e}" }
@@ -15,6 +15,15 @@ test "a failure about a level says what was wrong" {
     == "only an upper bound on the level is known"
   expect message_of(() => level.gain_over(Level.silence(spl)))
     == "silence has no finite number of decibels"
+}
+
+test "a refusal across an impedance doesn't call compatible references unusable" {
+  expect message_of(() => Level(0.0, dbm).across_impedance(50.0, dbw))
+    == "no impedance converts a level in dBm to one in dBW"
+  expect message_of(() => Level(0.0, dbv).across_impedance(50.0, dbu))
+    == "no impedance converts a level in dBV to one in dBu"
+  expect message_of(() => Level(0.0, dbv).plus_independent(Level(0.0, dbm)))
+    == "a level in dBm can't be used as one in dBV"
 }
 
 test "a failure about bands names them" {
