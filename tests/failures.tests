@@ -1,4 +1,4 @@
-import levels { Band, Level, Spectrum, dba, dbm, dbu, dbv, dbw, spl }
+import levels { Band, Level, Quantity, Reference, Spectrum, dba, dbm, dbu, dbv, dbw, spl }
 
 fn message_of<T: Owned, E: Shown>(call: fn() -> T fails E) -> Text {
   _ = call() catch e { return "{e}" }
@@ -24,6 +24,64 @@ test "a refusal across an impedance doesn't call compatible references unusable"
     == "no impedance converts a level in dBV to one in dBu"
   expect message_of(() => Level(0.0, dbv).plus_independent(Level(0.0, dbm)))
     == "a level in dBm can't be used as one in dBV"
+}
+
+// Returns the message of a call that's refused, or none if it succeeds.
+fn refusal_of<T: Owned, E: Shown>(call: fn() -> T fails E) -> Text? {
+  _ = call() catch e { return "{e}" }
+  none
+}
+
+fn references_of_every_kind() -> List<Reference> {
+  var references = List<Reference>()
+  for unit in ["V", "W", "Pa", "W/m²"] {
+    for quantity in Quantity.all {
+      plain = Reference(quantity, 1.0, unit)
+      references.extend([plain, plain.weighted("A"), Reference(quantity, 0.001, unit)])
+    }
+  }
+
+  references
+}
+
+test "whichever call refuses two references, what it says of them is true" {
+  references = references_of_every_kind()
+  band = Band(1.0, 2.0)
+  for from in references {
+    for to in references {
+      found = Level(0.0, from)
+      own = Level(0.0, to)
+      theirs = Spectrum([band], [0.0], from)
+      ours = Spectrum([band], [0.0], to)
+      refusals = [
+        refusal_of(() => found.relative_to(to)),
+        refusal_of(() => own.gain_over(found)),
+        refusal_of(() => own.is_above(found)),
+        refusal_of(() => own.plus_independent(found)),
+        refusal_of(() => own.plus_coherent(found, 0.0)),
+        refusal_of(() => own.minus_background(found)),
+        refusal_of(() => Level.independent_sum([found], to)),
+        refusal_of(() => Level.coherent_sum([levels.Phasor { level: found, degrees: 0.0 }], to)),
+        refusal_of(() => Spectrum.from_levels([(band, found)], to)),
+        refusal_of(() => theirs.relative_to(to)),
+        refusal_of(() => ours.plus_independent(theirs)),
+        refusal_of(() => ours.minus_background(theirs)),
+      ]
+
+      for refusal in refusals {
+        if from.is_compatible(to) {
+          expect refusal is none
+        } else {
+          expect refusal == "a level in {from} can't be used as one in {to}"
+        }
+      }
+
+      // Which references an impedance does join is tested in references.tests.
+      if refusal_of(() => found.across_impedance(50.0, to)) is some(message) {
+        expect message == "no impedance converts a level in {from} to one in {to}"
+      }
+    }
+  }
 }
 
 test "a failure about bands names them" {
