@@ -29,10 +29,21 @@ Reference is Shown {
   }
 }
 
-pub data Incompatible { expected: Reference, found: Reference }
+pub data Incompatible {
+  expected: Reference,
+  found: Reference,
+  // Whether it was `across_impedance` that refused. The two may then be compatible in other calls.
+  is_across_impedance: Bool = false,
+}
 
 Incompatible is Shown {
-  fn text(self) -> Text { "a level in {@found} can't be used as one in {@expected}" }
+  fn text(self) -> Text {
+    if @is_across_impedance {
+      "no impedance converts a level in {@found} to one in {@expected}"
+    } else {
+      "a level in {@found} can't be used as one in {@expected}"
+    }
+  }
 }
 
 pub data AlreadyWeighted { weighting: Text }
@@ -85,7 +96,7 @@ internal fn Reference.offset_across(self, impedance: F64, other: Reference) -> F
   check_positive("impedance", impedance)
   if power_offset(self, other, impedance) is some(offset) { return offset }
   if power_offset(other, self, impedance) is some(offset) { return -offset }
-  fail Incompatible { expected: other, found: self }
+  fail Incompatible { expected: other, found: self, is_across_impedance: true }
 }
 
 // Returns n where power = amplitude² × impedanceⁿ, or none if the units aren't related that way.
