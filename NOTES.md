@@ -2,6 +2,7 @@
 
 ## Open questions about the spec
 - **What if only a bound's lower end goes out of range?** The call fails with `OutOfRange`, though its upper end would fit. Making that end silence instead would stop a gain from being undone, against rule 1. It takes a lower end near -10^13 dB.
+- **Should the message for a bound mention its lower end?** When `decibels()` or `is_above` refuses "100.00 to 100.01 dB SPL", it still says "only an upper bound on the level is known". Those are the words for any bound, and callers may rely on them.
 
 ## Rules that must always hold
 1. Gains add and cancel exactly, both among themselves and on a level.

@@ -19,6 +19,10 @@ fn main() {
     :silence => Console.print("the fan is off")
   }
 
+  machine = Level(100.0, spl).plus_independent(Level.at_most(40.0, spl))
+  Console.print("{machine}")  // 100.00 to 100.01 dB SPL
+  Console.print("{machine.is_above(Level(85.0, spl))}")  // true
+
   thirds = Spectrum(Band.series(:third_octave, 400.0, 630.0), [64.0, 62.5, 61.0], spl)
   Console.print("{thirds.merged(:octave).total()}")  // 67.44 dB SPL
   Console.print("{thirds.a_weighted().total()}")  // 63.96 dB SPL, A-weighted
@@ -35,12 +39,12 @@ A **Gain** is a ratio in whole hundredths of a decibel, written as a literal suc
 
 A **Reference** says what 0 dB is, and whether that's `:power` or `:amplitude`. Two are compatible if they have the same quantity, unit and weighting, and then levels are converted for you. Units are compared by spelling, so write a milliwatt as `0.001, "W"`. These are ready to use: `spl`, `dba`, `dbc`, `sound_power`, `sound_intensity`, `dbw`, `dbm`, `dbv`, `dbu`, `db_microvolt`, `acceleration` and `velocity`.
 
-A **Level** is silence, a known number of decibels or an upper bound. It has no `+`, so you have to say which kind of addition you mean.
+A **Level** is silence, a known number of decibels or an upper bound. A bound has a lower end too, which is silence for `Level.at_most`, and it stays a bound however close its ends are. A level has no `+`, so you have to say which kind of addition you mean.
 
 | To | Call |
 |-|-|
 | Make one | `Level(decibels, reference)`, `Level.from_linear`, `Level.at_most`, `Level.silence` |
-| Read it | `reading()`, or `decibels()` and `linear()`, which fail for an upper bound |
+| Read it | `reading()`, which gives a bound's upper end, and `lower_end()`. `decibels()` and `linear()` fail for a bound |
 | Apply a gain | `apply(gain)` |
 | Add unrelated sources | `plus_independent(other)`, `Level.independent_sum(levels, reference)` |
 | Add sources at known phases | `plus_coherent(other, degrees)`, `Level.coherent_sum(phasors, reference)` |
@@ -48,9 +52,11 @@ A **Level** is silence, a known number of decibels or an upper bound. It has no 
 | Change the reference | `relative_to(reference)`, or between power and amplitude `across_impedance(ohms, reference)` |
 | Compare | `gain_over(other)`, `is_above(other)` |
 
-In `is_above`, two numbers within **a billionth of a decibel** of each other count as equal, whether they're known levels or upper bounds. So 0.4 W after a gain of 10 dB isn't above a limit of 4 W, though rounding leaves their numbers a hair apart. Rounding can exceed a billionth in extreme cases, such as sources that cancel to about 90 dB below themselves.
+`is_above` says yes if this level's lower end is above the other's upper end, and no if its upper end isn't above the other's lower end. Otherwise it fails with `NoNumber`. A known level or silence is both of its own ends.
 
-An upper bound that's no more than a billionth of a decibel over a whole hundredth prints as that hundredth, and any other is rounded up.
+In `is_above`, two numbers within **a billionth of a decibel** of each other count as equal, whether they're known levels or the ends of bounds. So 0.4 W after a gain of 10 dB isn't above a limit of 4 W, though rounding leaves their numbers a hair apart. Rounding can exceed a billionth in extreme cases, such as sources that cancel to about 90 dB below themselves.
+
+A bound prints as "100.00 to 100.01 dB SPL", or as "at most 100.01 dB SPL" if its lower end is silence. The upper end is rounded up and the lower end down, except that one within a billionth of a decibel of a whole hundredth prints as that hundredth.
 
 A **Spectrum** has a level for each **Band**. Bands are the standard ones, from octaves down to 1/24 octaves (`Band.standard`, `Band.series`), or your own (`Band(low, high)`).
 
@@ -68,32 +74,36 @@ Three things can give you a wrong number with no error:
 - **Weight before you merge.** A band gets the weighting of its center, however wide it is. Thirds of 80, 60 and 60 dB from 25 to 40 Hz make 35.85 dB(A) if they're weighted first, and 40.65 if they're merged first.
 - **Use standard bands for octaves** and their fractions, from `Band.standard` or `Band.series`. A band of your own is weighted at its plain middle, so `Band(22.4, 45.0)` comes out 1.4 dB(A) above the standard 31.5 Hz octave.
 
-A call that can't give a true answer fails, with `Incompatible`, `NoNumber`, `AlreadyWeighted`, `BandProblem`, `InvalidNumber` or `OutOfRange`. NOTES.md has the finer rules.
+A call that can't give a true answer fails, with `Incompatible`, `NoNumber`, `AlreadyWeighted`, `BandProblem`, `InvalidNumber` or `OutOfRange`. `across_impedance` fails with `Incompatible` for any two references that no impedance converts, even dBm and dBW, which `relative_to` does. NOTES.md has the finer rules, including how each call works out a bound's ends.
 
 ## What's proved
 Unless a line says when a call succeeds, it's about the calls that do. Where levels are in references of different sizes, the proofs start from the converted numbers, and converting is only tested.
 
 **Gains and references**
-- Gains add and cancel exactly. A gain moves a level by just its own number, the opposite gain gives back the very same level, and two gains in turn equal their sum.
+- Gains add and cancel exactly. A gain moves a level, or each end of a bound, by just its own number, the opposite gain gives back the very same level, and two gains in turn equal their sum.
 - Levels or spectra with incompatible references are never added, subtracted, compared or converted by `relative_to`, and compatible ones are never refused as incompatible.
 - Converting to a compatible reference of the same size always succeeds, and leaves the number exactly as it was.
+- A new reference or an impedance does to each end of a bound just what it would do to a known level.
 
 **Backgrounds**
-- Removing a known background that's under the margin from a known level always succeeds, and gives the total as an upper bound.
+- Removing a known background that's under the margin from a known level always succeeds, and gives the total as an upper bound, with silence as its lower end.
 - Removing one that's clear of the margin gives a known level, or else fails with `OutOfRange`. It doesn't fail for a total within 9 × 10^12 dB of its reference, provided that the correction is between -27 and 0 dB. That the correction always is, and its value, are only tested.
+- If the total or the background is a bound, the result has the total's upper end. Its lower end is the one that you'd get from the total at its lower end and the background at its upper end.
 
 **Comparisons**
 - One known level is above another exactly when the gap between them is more than a billionth of a decibel.
-- A comparison with an upper bound answers exactly when it comes out the same for silence and for the bound itself, and gives that answer.
+- A comparison with a bound answers exactly when it comes out the same for this level's lower end against the other's upper end, and for its upper end against the other's lower end. It gives that answer.
 
 **Gaps and rounding, for numbers that you give within 1,000 dB of one reference.** Other levels are only tested for these.
-- `decibels()` and `reading()` give back the number that a level or a bound was made from, give or take a trillionth of a decibel.
+- `decibels()` and `reading()` give back the number that a level or a bound was made from, give or take a trillionth of a decibel. `lower_end()` gives a bound's lower end within two trillionths.
 - The gap that decides a comparison, or a background with a margin of up to 1,000 dB, is the difference of your two numbers, give or take 1% of a billionth of a decibel.
-- An answer about an upper bound and a known level is true of every such number under the bound, give or take 2% of that billionth.
-- An upper bound is rounded to the lowest hundredth that it isn't over by more than a billionth, give or take 1% of it. Printing it is only tested.
+- An answer about an upper bound and a known level is true of every such number under the bound, give or take 2% of that billionth. So is an answer about two bounds, of all such numbers between their ends.
+- An upper bound is rounded to the lowest hundredth that it isn't over by more than a billionth, and a lower end to the highest that it isn't under by more than that, give or take 1% of it. Printing them is only tested.
 
 **Bounds, silence and sums**
 - A gain, a new reference, a sum, a weighting, a merge or a total that starts with an upper bound ends with one. So does removing a background from anything but silence. An upper bound is never read by `decibels()` or `linear()`, and `reading()` always marks it.
+- `lower_end()` gives a known level's own number, and minus infinity for silence or `Level.at_most`. It's never over a bound's upper end.
+- The lower end of an independent sum is silence exactly when the lower ends of all its sources are. Its size is only tested.
 - A silent level stays silent under any gain. An independent sum of levels is silent exactly when all of them are. Removing a compatible silence from a level always succeeds, and changes nothing.
 - `plus_independent` and `plus_coherent` give the same level as `independent_sum` and `coherent_sum` of their two sources.
 
@@ -106,7 +116,10 @@ Unless a line says when a call succeeds, it's about the calls that do. Where lev
 - A and C give each band the curve's gain at its center, once. A weighted spectrum can't be weighted again, and it stays weighted through a gain, a new reference, a sum, a background, a crop, a merge and a total. Your own curve or filter is only tested.
 
 ## What's only tested
-Every number that comes from a logarithm is only tested: sums, background corrections, the size of an upper bound, changes of reference, conversions to and from linear values and ratios, band edges, and the weighting curves. The tests compare them with plain textbook formulas on generated inputs, and the A and C weightings with the standard's formulas and published tables. These are only tested too:
+Every number that comes from a logarithm is only tested: sums, background corrections, the size of each end of a bound, changes of reference, conversions to and from linear values and ratios, band edges, and the weighting curves. The tests compare them with plain textbook formulas on generated inputs, and the A and C weightings with the standard's formulas and published tables. These are only tested too:
+- Whatever values the bounded inputs really have, the true result lies between the two ends, apart from rounding. The test draws chains of gains, sums and backgrounds.
+- Which lower end a sum with phases has, and when that's silence.
+- What a refusal's message says.
 - A quantity is never above itself, when it's reached in different ways and references.
 - Very faint sources or backgrounds don't make a running sum drift.
 - `gain_over` gives the nearest gain, and a band's center is its middle.
