@@ -1,8 +1,7 @@
 # Notes
 
 ## Open questions about the spec
-- **What if only a bound's lower end goes out of range?** The call fails with `OutOfRange`, though its upper end would fit. Making that end silence instead would stop a gain from being undone, against rule 1. It takes a lower end near -10^13 dB.
-- **Should the message for a bound mention its lower end?** When `decibels()` or `is_above` refuses "100.00 to 100.01 dB SPL", it still says "only an upper bound on the level is known". Those are the words for any bound, and callers may rely on them.
+None.
 
 ## Rules that must always hold
 1. Gains add and cancel exactly, both among themselves and on a level.
@@ -16,6 +15,9 @@
 9. A level that's more than a billionth of a decibel above another is called above it.
 10. A comparison answers only if every value between the ends gives the same answer.
 11. Whatever values the bounded inputs really have, the true result lies between its two ends, apart from rounding.
+12. Every moment counts once: reordering a log's entries, or cutting one into pieces at the same level, moves no answer by more than a billionth of a decibel.
+13. Time that wasn't measured is never skipped or taken for silence unless the caller chose that.
+14. A mean or an equivalent level is never above the highest level that counts in it, nor below the lowest.
 
 ## The ends of a bound
 A known level or silence is both of its own ends.
@@ -24,9 +26,19 @@ A known level or silence is both of its own ends.
 - In an independent sum, a merge or a total, each end is the independent sum of those ends.
 - In a sum with phases, the known sources are first summed into one. The upper end takes all the sources to be in phase. The lower end is the highest of their lower ends, less the other sources' upper ends, by amplitude. If nothing is left, by the 240 dB rule below, it's silence. A bounded source's own phase isn't used, so the ends may be further apart than they have to be.
 - If the total or the background is a bound, removing the background gives a bound, however wide the gap. Its upper end is the total's. Its lower end is the total's lower end less the background's upper end, by power, if those are at least the margin apart, and otherwise silence.
+- In a mean or an answer from a log, each end is worked out from those ends of the inputs. If any input that counts is a bound, so is the answer, unless its upper end is silence. An entry that's outside the window doesn't count.
+
+## Logs
+- An interval that's refused, two that overlap and a gap are named in milliseconds. A gap is named by just its part inside the window.
+- A window may reach beyond the entries, and that time is a gap like any other. A log may be empty, and then a window that you give is all one gap.
+- A gap that's taken for silence is counted time. So it gives a period time to count, and silence can be the level that's exceeded.
+- A period's hours are from 0 to 24, and both of those are midnight. One that ends at the hour when it starts lasts the whole day.
+- For the level exceeded, a level is higher than another however small the gap, down to about 10^-18 dB. Going by a billionth instead would move no answer by more than that billionth.
 
 ## Other rules
-- A level, and each end of a bound that isn't silence, has to be within 10^13 dB of its reference, because a float soon stops holding hundredths beyond that. So does one that's converted to be compared or combined.
+- A level, and each end of a bound that isn't silence, has to be within 10^13 dB of its reference, because a float soon stops holding hundredths beyond that. So does one that's converted to be compared or combined, and a period's level before and after its gain.
+- A call fails with `OutOfRange` even if only a bound's lower end would go out of range. Making that end silence would stop a gain from being undone, against rule 1.
+- Refusing any bound says "only bounds on the level are known".
 - A level keeps its fractions of a hundredth. A known one prints to the nearest hundredth. In printing and in `gain_over`, half a hundredth may go either way.
 - `==` compares how levels are written, so 30 dBm isn't equal to 0 dBW.
 - When two levels or spectra combine, the result has the first one's reference.
