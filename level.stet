@@ -23,7 +23,7 @@ NoNumber is Shown {
   fn text(self) -> Text {
     match self {
       :silence => "silence has no finite number of decibels"
-      :upper_bound => "only an upper bound on the level is known"
+      :upper_bound => "only bounds on the level are known"
     }
   }
 }

@@ -1,9 +1,5 @@
 import levels { Band, Level, Quantity, Reference, Spectrum, dba, dbm, dbu, dbv, dbw, spl }
-
-fn message_of<T: Owned, E: Shown>(call: fn() -> T fails E) -> Text {
-  _ = call() catch e { return "{e}" }
-  panic("the call should have failed")
-}
+import ./helpers { message_of, plus_at_most }
 
 test "a failure about a level says what was wrong" {
   level = Level(60.0, spl)
@@ -12,9 +8,19 @@ test "a failure about a level says what was wrong" {
   expect message_of(() => level.relative_to(dbm)) == "a level in dB SPL can't be used as one in dBm"
   expect message_of(() => dba.weighted("C")) == "the levels are already A-weighted"
   expect message_of(() => Level.at_most(1.0, spl).decibels())
-    == "only an upper bound on the level is known"
+    == "only bounds on the level are known"
   expect message_of(() => level.gain_over(Level.silence(spl)))
     == "silence has no finite number of decibels"
+}
+
+test "whichever call refuses a bound, it says that only bounds are known" {
+  bound = each(Level.at_most(60.0, spl), plus_at_most(50.0, 60.0))
+  between = Level(55.0, spl)
+  message = "only bounds on the level are known"
+  expect message_of(() => bound.decibels()) == message
+  expect message_of(() => bound.linear()) == message
+  expect message_of(() => bound.gain_over(between)) == message
+  expect message_of(() => bound.is_above(between)) == message
 }
 
 test "a refusal across an impedance doesn't call compatible references unusable" {

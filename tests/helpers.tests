@@ -21,3 +21,8 @@ pub fn upper_end(level: Level) -> F64 {
     :known(decibels) | :at_most(decibels) => decibels
   }
 }
+
+pub fn message_of<T: Owned, E: Shown>(call: fn() -> T fails E) -> Text {
+  _ = call() catch e { return "{e}" }
+  panic("the call should have failed")
+}
