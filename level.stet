@@ -1,3 +1,4 @@
+import ./average { NothingToAverage, power_mean }
 import ./background { Margin, default_margin, subtract }
 import ./decibels { Decibels }
 import ./gain { Gain }
@@ -263,6 +264,14 @@ pub fn Level.plus_independent(self, other: Level) -> Level fails Incompatible | 
     reference: @reference,
     magnitude: power_sum([@magnitude, other.magnitude_in(@reference)]),
   }
+}
+
+// Averages levels by power, such as readings at several positions, so 60 and 70 dB make 67.40. The
+// result has the first one's reference.
+pub fn Level.mean(levels: [Level]) -> Level fails Incompatible | NothingToAverage | OutOfRange {
+  first = levels.first() else fail NothingToAverage {}
+  parts = levels.map(level => level.magnitude_in(first.reference))
+  Level { reference: first.reference, magnitude: power_mean(parts) }
 }
 
 // A source at a known phase. The sources in one sum have to be at the same frequency.

@@ -6,6 +6,7 @@ pub module
 
 must only panic explicitly
 
+import ./average
 import ./background
 import ./band
 import ./gain
@@ -33,6 +34,7 @@ pub type NoNumber = level.NoNumber
 pub type Incompatible = reference.Incompatible
 pub type AlreadyWeighted = reference.AlreadyWeighted
 pub type BandProblem = band.BandProblem
+pub type NothingToAverage = average.NothingToAverage
 
 // Sound. The sizes are those of ISO 1683, for sound in air.
 pub const spl: Reference = Reference(:amplitude, 20e-6, "Pa", symbol: "dB SPL")

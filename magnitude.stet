@@ -88,7 +88,7 @@ fn sum_of_ends(parts: [Magnitude], end_of: pure fn(Magnitude) -> Decibels?) -> D
 }
 
 // Returns the highest of one end of each part, or none if those are all silence.
-pub fn highest(parts: [Magnitude], end_of: pure fn(Magnitude) -> Decibels?) -> Decibels? {
+pub fn highest<Part>(parts: [Part], end_of: pure fn(Part) -> Decibels?) -> Decibels? {
   claim (result is none) == parts.all(part => end_of(part) is none)
 
   var top: Decibels? = none

@@ -67,6 +67,7 @@ test "whichever call refuses two references, what it says of them is true" {
         refusal_of(() => own.plus_coherent(found, 0.0)),
         refusal_of(() => own.minus_background(found)),
         refusal_of(() => Level.independent_sum([found], to)),
+        refusal_of(() => Level.mean([own, found])),
         refusal_of(() => Level.coherent_sum([levels.Phasor { level: found, degrees: 0.0 }], to)),
         refusal_of(() => Spectrum.from_levels([(band, found)], to)),
         refusal_of(() => theirs.relative_to(to)),

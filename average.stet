@@ -1,0 +1,75 @@
+// The arithmetic of averages. Everything here takes its inputs to be in the same reference.
+
+import math
+import ./decibels { Decibels }
+import ./magnitude { Magnitude, highest }
+import ./numbers { OutOfRange }
+
+pub data NothingToAverage {}
+
+NothingToAverage is Shown {
+  fn text(self) -> Text { "there's nothing to take the mean of" }
+}
+
+// How much a value counts for, such as the milliseconds that it lasted.
+pub type Weight = Int where it > 0
+
+pub data Share { magnitude: Magnitude, weight: Weight }
+
+// Averages by power, and gives a bound if any part is one. There has to be a part.
+pub fn power_mean(parts: [Magnitude]) -> Magnitude fails OutOfRange {
+  weighted_mean(parts.map(magnitude => Share { magnitude, weight: 1 }))
+}
+
+// Does the same, with each value counted by its weight.
+pub fn weighted_mean(shares: [Share]) -> Magnitude fails OutOfRange {
+  upper = mean_of_ends(shares, share => share.magnitude.ceiling()) else return :silence
+  if not has_bound(shares) { return :known(upper) }
+  :bound(mean_of_ends(shares, share => share.magnitude.floor()), upper)
+}
+
+fn has_bound(shares: [Share]) -> Bool { shares.any(share => share.magnitude is :bound(_, _)) }
+
+// Averages one end of each share, or returns none if those are all silence.
+fn mean_of_ends(shares: [Share], end_of: pure fn(Share) -> Decibels?) -> Decibels?
+    fails OutOfRange {
+  top = try highest(shares, end_of)
+  mean = top.shifted(offset_from(top, shares, end_of, F64(total_weight(shares))))
+
+  // If one end has nearly all the weight, rounding can carry the mean a hair past it.
+  if mean.minus(top) > 0.0 { return top }
+  bottom = lowest(shares, end_of) else return mean
+  if mean.minus(bottom) < 0.0 { bottom } else { mean }
+}
+
+// Returns the decibels from the highest end to the weighted sum of all the ends' powers over a
+// divisor. The sum is exact, so it doesn't matter how a weight is split up. Dividing comes before
+// the logarithm, so the mean of equal ends is just that end.
+fn offset_from(
+  top: Decibels,
+  shares: [Share],
+  end_of: pure fn(Share) -> Decibels?,
+  divisor: F64,
+) -> F64 {
+  var sum = math.ExactSum.new()
+  for share in shares {
+    decibels = end_of(share) else continue
+    sum.add_product(F64(share.weight), F64(10.0).pow(decibels.minus(top) / 10.0))
+  }
+
+  10.0 * (sum.value() / divisor).log10()
+}
+
+fn total_weight(shares: [Share]) -> i128 { shares.sum(share => i128(share.weight)) }
+
+// Returns the lowest of one end of each share, or none if that's silence or there are no shares.
+fn lowest(shares: [Share], end_of: pure fn(Share) -> Decibels?) -> Decibels? {
+  var bottom: Decibels? = none
+  for share in shares {
+    decibels = try end_of(share)
+    if bottom is some(so_far) and decibels.minus(so_far) >= 0.0 { continue }
+    bottom = decibels
+  }
+
+  bottom
+}
