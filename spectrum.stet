@@ -1,3 +1,4 @@
+import ./average { NothingToAverage, power_mean }
 import ./background { Margin, default_margin, subtract }
 import ./band { Band, BandProblem, Width, are_apart, check_apart, has_no_gap }
 import ./gain { Gain }
@@ -220,6 +221,17 @@ pub fn Spectrum.plus_independent(self, other: Spectrum) -> Spectrum
   var sums = List<Magnitude>()
   for i, own in @magnitudes { sums.push(power_sum([own, theirs[i]])) }
   @with_magnitudes(sums)
+}
+
+// Averages spectra that have the same bands, a band at a time. The result has the first one's
+// reference.
+pub fn Spectrum.mean(spectra: [Spectrum]) -> Spectrum
+    fails BandProblem | Incompatible | NothingToAverage | OutOfRange {
+  first = spectra.first() else fail NothingToAverage {}
+  rows = spectra.map(spectrum => first.aligned(spectrum))
+  var means = List<Magnitude>()
+  for i in 0..first.bands.size { means.push(power_mean(rows.map(row => row[i]))) }
+  first.with_magnitudes(means)
 }
 
 // Does what `Level.minus_background` does in each band, so just some bands may become upper bounds.

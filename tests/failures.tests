@@ -72,6 +72,7 @@ test "whichever call refuses two references, what it says of them is true" {
         refusal_of(() => Spectrum.from_levels([(band, found)], to)),
         refusal_of(() => theirs.relative_to(to)),
         refusal_of(() => ours.plus_independent(theirs)),
+        refusal_of(() => Spectrum.mean([ours, theirs])),
         refusal_of(() => ours.minus_background(theirs)),
       ]
 

@@ -1,4 +1,5 @@
-import levels { Incompatible, Level, NothingToAverage, OutOfRange, dba, dbm, dbv, dbw }
+import levels { Band, Incompatible, Level, NothingToAverage, OutOfRange, Spectrum }
+import levels { dba, dbm, dbv, dbw }
 import ./helpers { Thousandths, decibels_of, decibels_of_power, message_of, plus_at_most }
 import ./helpers { power_of, upper_end }
 
@@ -70,4 +71,41 @@ test "the mean of no levels, or of incompatible ones, is refused" {
   expect message_of(() => Level.mean([])) == "there's nothing to take the mean of"
   expect Level.mean([Level(0.0, dbm), Level(0.0, dbv)]) fails Incompatible { .. }
   expect Level.mean([Level(0.0, dbm), Level.silence(dbv)]) fails Incompatible { .. }
+}
+
+test "spectra are averaged a band at a time" {
+  octaves = Band.series(:octave, 500.0, 1000.0)
+  mean = Spectrum.mean([Spectrum(octaves, [80.0, 70.0], dba), Spectrum(octaves, [70.0, 70.0], dba)])
+  expect mean.bands == octaves
+  expect mean.rows().map(row => "{row.1}") == ["77.40 {dba}", "70.00 {dba}"]
+}
+
+test "each band of a mean has the mean of that band's levels" (
+  first: (Thousandths, Thousandths),
+  rest: List<(Thousandths, Thousandths)>,
+) {
+  low = Band(1.0, 2.0)
+  high = Band(2.0, 3.0)
+  var spectra: List<Spectrum> = [
+    Spectrum([low, high], [decibels_of(first.0), decibels_of(first.1)], dbm),
+  ]
+
+  for (known, bound) in rest {
+    rows = [(high, Level.at_most(decibels_of(bound), dbw)), (low, Level(decibels_of(known), dbw))]
+    spectra.push(Spectrum.from_levels(rows, dbw))
+  }
+
+  mean = Spectrum.mean(spectra)
+  expect mean.reference == dbm
+  for i, (_, level) in mean.rows() {
+    expect level == Level.mean(spectra.map(spectrum => spectrum.rows()[i].1))
+  }
+}
+
+test "the mean of no spectra, or of ones with different bands or references, is refused" {
+  ours = Spectrum([Band(1.0, 2.0)], [60.0], dba)
+  expect Spectrum.mean([]) fails NothingToAverage {}
+  expect Spectrum.mean([ours, ours, Spectrum([Band(1.0, 3.0)], [60.0], dba)]) fails :different_bands
+  expect Spectrum.mean([Spectrum([], [], dba), ours]) fails :different_bands
+  expect Spectrum.mean([Spectrum([], [], dba), Spectrum([], [], dbm)]) fails Incompatible { .. }
 }
