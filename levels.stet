@@ -10,7 +10,9 @@ import ./average
 import ./background
 import ./band
 import ./gain
+import ./interval
 import ./level
+import ./level_log
 import ./numbers
 import ./reference
 import ./spectrum
@@ -26,6 +28,8 @@ pub type Band = band.Band
 pub type Width = band.Width
 pub type Spectrum = spectrum.Spectrum
 pub type Gaps = spectrum.Gaps
+pub type Interval = interval.Interval
+pub type LevelLog = level_log.LevelLog
 
 // The failures.
 pub type InvalidNumber = numbers.InvalidNumber
@@ -35,6 +39,7 @@ pub type Incompatible = reference.Incompatible
 pub type AlreadyWeighted = reference.AlreadyWeighted
 pub type BandProblem = band.BandProblem
 pub type NothingToAverage = average.NothingToAverage
+pub type TimeProblem = interval.TimeProblem
 
 // Sound. The sizes are those of ISO 1683, for sound in air.
 pub const spl: Reference = Reference(:amplitude, 20e-6, "Pa", symbol: "dB SPL")

@@ -12,7 +12,7 @@ status=0
 # Checks a program that has the given statement on line 9.
 check() {
   cat > "$program" <<END
-import levels { Band, Gain, Level, Reference, Spectrum, dba, dbm, spl }
+import levels { Band, Gain, Interval, Level, LevelLog, Reference, Spectrum, dba, dbm, spl }
 
 fn main() {
   var level = Level(60.0, spl), bound = Level.at_most(60.0, spl), reference = dba
@@ -80,5 +80,8 @@ refused private-field 'reference.size = 1.0'
 refused private-field 'reference.unit = "W"'
 refused private-field '_ = bound.magnitude'
 refused private-field '_ = spectrum.magnitudes'
+refused private-field 'var log = LevelLog([], dba); log.reference = spl'
+refused private-field '_ = LevelLog([], dba).stretches'
+refused private-field '_ = Interval { start: 5, end: 5 }'
 
 exit $status

@@ -73,6 +73,8 @@ test "whichever call refuses two references, what it says of them is true" {
         refusal_of(() => theirs.relative_to(to)),
         refusal_of(() => ours.plus_independent(theirs)),
         refusal_of(() => Spectrum.mean([ours, theirs])),
+        refusal_of(() => levels.LevelLog([(levels.Interval(0, 1), found)], to)),
+        refusal_of(() => levels.LevelLog.from_durations([(1, found)], to)),
         refusal_of(() => ours.minus_background(theirs)),
       ]
 

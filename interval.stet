@@ -1,0 +1,39 @@
+// Times are whole milliseconds after a midnight that the caller picks.
+
+import ./numbers { InvalidNumber }
+
+// This is a little over 300 years.
+pub const last_time = 10_000_000_000_000
+
+// The time from a start until just before an end.
+pub type Interval { pub readonly start: Int, pub readonly end: Int }
+  where 0 <= start < end <= last_time
+
+Interval is Equal
+
+Interval is Shown {
+  fn text(self) -> Text { "{@start} to {@end} ms" }
+}
+
+// Makes an interval from two times in milliseconds, each from 0 to 10^13.
+pub fn Interval.new(start: Int, end: Int) -> Interval fails InvalidNumber | TimeProblem {
+  if end <= start { fail TimeProblem.end_not_after_start(start, end) }
+  if start < 0 { fail InvalidNumber { what: "start time", value: F64(start) } }
+  if end > last_time { fail InvalidNumber { what: "end time", value: F64(end) } }
+  Interval { start, end }
+}
+
+// Returns the length in milliseconds.
+pub fn Interval.duration(self) -> Int { @end - @start }
+
+// Why some times can't be used.
+pub type TimeProblem = end_not_after_start(start: Int, end: Int) | overlap(Interval, Interval)
+
+TimeProblem is Shown {
+  fn text(self) -> Text {
+    match self {
+      :end_not_after_start(start, end) => "the end at {end} ms isn't after the start at {start} ms"
+      :overlap(earlier, later) => "the entries from {earlier} and from {later} overlap"
+    }
+  }
+}
