@@ -37,9 +37,15 @@ fn mean_of_ends(shares: [Share], end_of: pure fn(Share) -> Decibels?) -> Decibel
   mean = top.shifted(offset_from(top, shares, end_of, F64(total_weight(shares))))
 
   // If one end has nearly all the weight, rounding can carry the mean a hair past it.
-  if mean.minus(top) > 0.0 { return top }
+  if is_over(mean, top) { return top }
   bottom = lowest(shares, end_of) else return mean
-  if mean.minus(bottom) < 0.0 { bottom } else { mean }
+  if is_over(bottom, mean) { bottom } else { mean }
+}
+
+// Whether one number is higher at all, either as it's held or as a caller reads it. Those can
+// differ for two that are a hair apart, on either side of half a hundredth.
+fn is_over(one: Decibels, other: Decibels) -> Bool {
+  one.minus(other) > 0.0 or one.value() > other.value()
 }
 
 // Returns the decibels from the highest end to the weighted sum of all the ends' powers over a

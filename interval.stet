@@ -26,14 +26,34 @@ pub fn Interval.new(start: Int, end: Int) -> Interval fails InvalidNumber | Time
 // Returns the length in milliseconds.
 pub fn Interval.duration(self) -> Int { @end - @start }
 
+// Returns the part of this interval that's between two times, or none if no part is.
+internal fn Interval.between(self, from: Int, to: Int) -> Interval? {
+  start = max(@start, from)
+  end = min(@end, to)
+  if start < end { Interval { start, end } } else { none }
+}
+
+// Returns the shortest interval that holds both.
+internal fn Interval.through(self, other: Interval) -> Interval {
+  Interval { start: min(@start, other.start), end: max(@end, other.end) }
+}
+
 // Why some times can't be used.
-pub type TimeProblem = end_not_after_start(start: Int, end: Int) | overlap(Interval, Interval)
+pub type TimeProblem =
+  | end_not_after_start(start: Int, end: Int)
+  | overlap(Interval, Interval)
+  // This is the first part of the window that has no entry.
+  | gap(Interval)
+  // All of the window was skipped, or the log is empty and no window was given.
+  | no_time
 
 TimeProblem is Shown {
   fn text(self) -> Text {
     match self {
       :end_not_after_start(start, end) => "the end at {end} ms isn't after the start at {start} ms"
       :overlap(earlier, later) => "the entries from {earlier} and from {later} overlap"
+      :gap(gap) => "the log has no entry from {gap}"
+      :no_time => "the window has no time to count"
     }
   }
 }

@@ -1,3 +1,4 @@
+import ./average { Share, weighted_mean }
 import ./interval { Interval, TimeProblem }
 import ./level { Level }
 import ./magnitude { Magnitude }
@@ -56,6 +57,56 @@ pub fn LevelLog.from_durations(entries: [(Int, Level)], take reference: Referenc
 // Returns each interval with its level, from early to late.
 pub fn LevelLog.entries(self) -> List<(Interval, Level)> {
   @stretches.map(stretch => (stretch.interval, @as_level(stretch.magnitude)))
+}
+
+// What to do with time in a window that has no entry. Skipping it takes it to be like the rest, and
+// silence may understate it, so the caller has to ask for either.
+pub type TimeGaps = refused | skipped | silent
+
+// Returns the mean by power, with each entry weighted by its time in the window. Here and below,
+// the default window runs from the first start to the last end.
+pub fn LevelLog.equivalent(self, window: Interval? = none, gaps: TimeGaps = :refused) -> Level
+    fails OutOfRange | TimeProblem {
+  @as_level(weighted_mean(by_duration(@counted(window, gaps))))
+}
+
+fn by_duration(stretches: [Stretch]) -> List<Share> {
+  stretches.map(stretch => Share {
+    magnitude: stretch.magnitude,
+    weight: stretch.interval.duration(),
+  })
+}
+
+// Returns the time that counts, from early to late. Every answer starts from here.
+fn LevelLog.counted(self, chosen: Interval?, gaps: TimeGaps) -> List<Stretch> fails TimeProblem {
+  window = chosen else @extent() else fail TimeProblem.no_time
+  first = @stretches.partition_point(stretch => stretch.interval.end <= window.start)
+  var counted = List<Stretch>(), reached = window.start
+  for stretch in @stretches[first..] {
+    inside = stretch.interval.between(window.start, window.end) else break
+    if window.between(reached, inside.start) is some(gap) { count_gap(edit counted, gap, gaps) }
+    counted.push(Stretch { interval: inside, magnitude: stretch.magnitude })
+    reached = inside.end
+  }
+
+  if window.between(reached, window.end) is some(gap) { count_gap(edit counted, gap, gaps) }
+  if counted.is_empty() { fail TimeProblem.no_time }
+  counted
+}
+
+fn count_gap(edit counted: List<Stretch>, gap: Interval, gaps: TimeGaps) fails TimeProblem {
+  match gaps {
+    :refused => fail TimeProblem.gap(gap)
+    :skipped => {}
+    :silent => counted.push(Stretch { interval: gap, magnitude: :silence })
+  }
+}
+
+// Returns the time from the first start to the last end, or none if the log is empty.
+fn LevelLog.extent(self) -> Interval? {
+  first = try @stretches.first()
+  last = try @stretches.last()
+  first.interval.through(last.interval)
 }
 
 fn LevelLog.as_level(self, magnitude: Magnitude) -> Level {

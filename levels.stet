@@ -30,6 +30,7 @@ pub type Spectrum = spectrum.Spectrum
 pub type Gaps = spectrum.Gaps
 pub type Interval = interval.Interval
 pub type LevelLog = level_log.LevelLog
+pub type TimeGaps = level_log.TimeGaps
 
 // The failures.
 pub type InvalidNumber = numbers.InvalidNumber

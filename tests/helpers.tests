@@ -1,4 +1,4 @@
-import levels { Level, Reference, spl }
+import levels { Interval, Level, LevelLog, Reference, dba, spl }
 
 // From -200 to 200 dB, in thousandths, so that most aren't whole hundredths.
 pub type Thousandths = Int where -200_000 <= it <= 200_000
@@ -25,4 +25,29 @@ pub fn upper_end(level: Level) -> F64 {
 pub fn message_of<T: Owned, E: Shown>(call: fn() -> T fails E) -> Text {
   _ = call() catch e { return "{e}" }
   panic("the call should have failed")
+}
+
+pub const minute = 60_000
+pub const hour = 60 * minute
+
+// Returns an interval from two times in hours.
+pub fn hours(from: Int, to: Int) -> Interval { Interval(from * hour, to * hour) }
+
+// Returns a log of durations and their levels in dB(A).
+pub fn log_of(entries: [(Int, F64)]) -> LevelLog {
+  LevelLog.from_durations(entries.map(entry => (entry.0, Level(entry.1, dba))), dba)
+}
+
+pub fn workers_day() -> LevelLog {
+  log_of([(2 * hour, 92.0), (330 * minute, 80.0), (30 * minute, 98.0), (2 * hour, 70.0)])
+}
+
+// Nothing was measured from 11:00 to 12:00.
+pub fn log_with_gap() -> LevelLog {
+  LevelLog([(hours(12, 13), Level(60.0, dba)), (hours(10, 11), Level(70.0, dba))], dba)
+}
+
+// An hour at 50 dB(A), and then three hours of at most 30.
+pub fn log_with_bound() -> LevelLog {
+  LevelLog.from_durations([(hour, Level(50.0, dba)), (3 * hour, Level.at_most(30.0, dba))], dba)
 }
