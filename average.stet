@@ -28,6 +28,19 @@ pub fn weighted_mean(shares: [Share]) -> Magnitude fails OutOfRange {
   :bound(mean_of_ends(shares, share => share.magnitude.floor()), upper)
 }
 
+// Returns the steady value that gives as much energy in `duration` as the shares do together.
+pub fn spread(shares: [Share], duration: Weight) -> Magnitude fails OutOfRange {
+  upper = spread_ends(shares, share => share.magnitude.ceiling(), duration) else return :silence
+  if not has_bound(shares) { return :known(upper) }
+  :bound(spread_ends(shares, share => share.magnitude.floor(), duration), upper)
+}
+
+fn spread_ends(shares: [Share], end_of: pure fn(Share) -> Decibels?, duration: Weight) -> Decibels?
+    fails OutOfRange {
+  top = try highest(shares, end_of)
+  top.shifted(offset_from(top, shares, end_of, F64(duration)))
+}
+
 fn has_bound(shares: [Share]) -> Bool { shares.any(share => share.magnitude is :bound(_, _)) }
 
 // Averages one end of each share, or returns none if those are all silence.

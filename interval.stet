@@ -2,6 +2,8 @@
 
 import ./numbers { InvalidNumber }
 
+pub const ms_per_hour = 3_600_000
+
 // This is a little over 300 years.
 pub const last_time = 10_000_000_000_000
 

@@ -1,5 +1,5 @@
-import ./average { Share, weighted_mean }
-import ./interval { Interval, TimeProblem }
+import ./average { Share, spread, weighted_mean }
+import ./interval { Interval, TimeProblem, ms_per_hour }
 import ./level { Level }
 import ./magnitude { Magnitude }
 import ./numbers { InvalidNumber, OutOfRange }
@@ -68,6 +68,20 @@ pub type TimeGaps = refused | skipped | silent
 pub fn LevelLog.equivalent(self, window: Interval? = none, gaps: TimeGaps = :refused) -> Level
     fails OutOfRange | TimeProblem {
   @as_level(weighted_mean(by_duration(@counted(window, gaps))))
+}
+
+// Returns the level that would give the window's energy in `duration` milliseconds.
+pub fn LevelLog.exposure(
+  self,
+  window: Interval? = none,
+  gaps: TimeGaps = :refused,
+  duration: Int = 8 * ms_per_hour,
+) -> Level fails InvalidNumber | OutOfRange | TimeProblem {
+  if duration <= 0 {
+    fail InvalidNumber { what: "duration", value: F64(duration) }
+  }
+
+  @as_level(spread(by_duration(@counted(window, gaps)), duration))
 }
 
 fn by_duration(stretches: [Stretch]) -> List<Share> {
