@@ -1,8 +1,9 @@
-import ./average { Share, spread, weighted_mean }
+import ./average { Share, Weight, spread, weighted_mean }
 import ./interval { Interval, TimeProblem, ms_per_hour }
 import ./level { Level }
 import ./magnitude { Magnitude }
 import ./numbers { InvalidNumber, OutOfRange }
+import ./period { Period, PeriodProblem, check_cover, day_evening_and_night }
 import ./reference { Incompatible, Reference }
 
 // Levels over time, all in one reference. There may be gaps between its entries.
@@ -82,6 +83,29 @@ pub fn LevelLog.exposure(
   }
 
   @as_level(spread(by_duration(@counted(window, gaps)), duration))
+}
+
+// Takes each period's equivalent level with its gain, and averages those by the periods' hours,
+// however much of each was measured. The periods have to cover the 24 hours exactly once.
+pub fn LevelLog.day_evening_night(
+  self,
+  window: Interval? = none,
+  gaps: TimeGaps = :refused,
+  periods: [Period] = day_evening_and_night,
+) -> Level fails OutOfRange | PeriodProblem | TimeProblem {
+  check_cover(periods)
+  counted = @counted(window, gaps)
+  @as_level(weighted_mean(periods.map(period => share_of_day(period, counted))))
+}
+
+fn share_of_day(period: Period, counted: [Stretch]) -> Share fails OutOfRange | PeriodProblem {
+  shares = counted.filter_map(stretch => Share {
+    magnitude: stretch.magnitude,
+    weight: try Weight.of(period.time_in(stretch.interval)),
+  })
+
+  if shares.is_empty() { fail PeriodProblem.no_time_in(period) }
+  Share { magnitude: weighted_mean(shares).apply(period.gain), weight: period.hours() }
 }
 
 fn by_duration(stretches: [Stretch]) -> List<Share> {

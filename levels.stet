@@ -14,6 +14,7 @@ import ./interval
 import ./level
 import ./level_log
 import ./numbers
+import ./period
 import ./reference
 import ./spectrum
 
@@ -31,6 +32,7 @@ pub type Gaps = spectrum.Gaps
 pub type Interval = interval.Interval
 pub type LevelLog = level_log.LevelLog
 pub type TimeGaps = level_log.TimeGaps
+pub type Period = period.Period
 
 // The failures.
 pub type InvalidNumber = numbers.InvalidNumber
@@ -41,6 +43,7 @@ pub type AlreadyWeighted = reference.AlreadyWeighted
 pub type BandProblem = band.BandProblem
 pub type NothingToAverage = average.NothingToAverage
 pub type TimeProblem = interval.TimeProblem
+pub type PeriodProblem = period.PeriodProblem
 
 // Sound. The sizes are those of ISO 1683, for sound in air.
 pub const spl: Reference = Reference(:amplitude, 20e-6, "Pa", symbol: "dB SPL")
