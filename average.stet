@@ -41,7 +41,7 @@ fn spread_ends(shares: [Share], end_of: pure fn(Share) -> Decibels?, duration: W
   top.shifted(offset_from(top, shares, end_of, F64(duration)))
 }
 
-fn has_bound(shares: [Share]) -> Bool { shares.any(share => share.magnitude is :bound(_, _)) }
+pub fn has_bound(shares: [Share]) -> Bool { shares.any(share => share.magnitude is :bound(_, _)) }
 
 // Averages one end of each share, or returns none if those are all silence.
 fn mean_of_ends(shares: [Share], end_of: pure fn(Share) -> Decibels?) -> Decibels?
@@ -79,7 +79,7 @@ fn offset_from(
   10.0 * (sum.value() / divisor).log10()
 }
 
-fn total_weight(shares: [Share]) -> i128 { shares.sum(share => i128(share.weight)) }
+pub fn total_weight(shares: [Share]) -> i128 { shares.sum(share => i128(share.weight)) }
 
 // Returns the lowest of one end of each share, or none if that's silence or there are no shares.
 fn lowest(shares: [Share], end_of: pure fn(Share) -> Decibels?) -> Decibels? {

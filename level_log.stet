@@ -1,4 +1,5 @@
 import ./average { Share, Weight, spread, weighted_mean }
+import ./exceeded { Percent, exceeded }
 import ./interval { Interval, TimeProblem, ms_per_hour }
 import ./level { Level }
 import ./magnitude { Magnitude }
@@ -106,6 +107,18 @@ fn share_of_day(period: Period, counted: [Stretch]) -> Share fails OutOfRange | 
 
   if shares.is_empty() { fail PeriodProblem.no_time_in(period) }
   Share { magnitude: weighted_mean(shares).apply(period.gain), weight: period.hours() }
+}
+
+// Returns the lowest level in the window such that at most `percent` of the counted time is higher.
+// So 0 gives the highest level and 100 the lowest, and nothing is interpolated.
+pub fn LevelLog.exceeded_for(
+  self,
+  percent: Int,
+  window: Interval? = none,
+  gaps: TimeGaps = :refused,
+) -> Level fails InvalidNumber | TimeProblem {
+  checked = Percent.of(percent) else fail InvalidNumber { what: "percentage", value: F64(percent) }
+  @as_level(exceeded(by_duration(@counted(window, gaps)), checked))
 }
 
 fn by_duration(stretches: [Stretch]) -> List<Share> {
