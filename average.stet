@@ -18,11 +18,18 @@ pub data Share { magnitude: Magnitude, weight: Weight }
 
 // Averages by power, and gives a bound if any part is one. There has to be a part.
 pub fn power_mean(parts: [Magnitude]) -> Magnitude fails OutOfRange {
+  claim if succeeds {
+    (result is :silence) == parts.all(part => part is :silence)
+      and (result is :bound(_, _)) == parts.any(part => part is :bound(_, _))
+  }
+
   weighted_mean(parts.map(magnitude => Share { magnitude, weight: 1 }))
 }
 
 // Does the same, with each value counted by its weight.
 pub fn weighted_mean(shares: [Share]) -> Magnitude fails OutOfRange {
+  claim if succeeds { is_of_their_kind(result, shares) }
+
   upper = mean_of_ends(shares, share => share.magnitude.ceiling()) else return :silence
   if not has_bound(shares) { return :known(upper) }
   :bound(mean_of_ends(shares, share => share.magnitude.floor()), upper)
@@ -30,6 +37,8 @@ pub fn weighted_mean(shares: [Share]) -> Magnitude fails OutOfRange {
 
 // Returns the steady value that gives as much energy in `duration` as the shares do together.
 pub fn spread(shares: [Share], duration: Weight) -> Magnitude fails OutOfRange {
+  claim if succeeds { is_of_their_kind(result, shares) }
+
   upper = spread_ends(shares, share => share.magnitude.ceiling(), duration) else return :silence
   if not has_bound(shares) { return :known(upper) }
   :bound(spread_ends(shares, share => share.magnitude.floor(), duration), upper)
@@ -39,6 +48,12 @@ fn spread_ends(shares: [Share], end_of: pure fn(Share) -> Decibels?, duration: W
     fails OutOfRange {
   top = try highest(shares, end_of)
   top.shifted(offset_from(top, shares, end_of, F64(duration)))
+}
+
+// Whether a value is silence just if all the shares are, and a bound just if any is.
+pub spec fn is_of_their_kind(value: Magnitude, shares: [Share]) -> Bool {
+  (value is :silence) == shares.all(share => share.magnitude is :silence)
+    and (value is :bound(_, _)) == shares.any(share => share.magnitude is :bound(_, _))
 }
 
 pub fn has_bound(shares: [Share]) -> Bool { shares.any(share => share.magnitude is :bound(_, _)) }

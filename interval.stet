@@ -19,6 +19,9 @@ Interval is Shown {
 
 // Makes an interval from two times in milliseconds, each from 0 to 10^13.
 pub fn Interval.new(start: Int, end: Int) -> Interval fails InvalidNumber | TimeProblem {
+  claim succeeds == (0 <= start < end <= 10_000_000_000_000)
+  claim if succeeds { result.start == start and result.end == end }
+
   if end <= start { fail TimeProblem.end_not_after_start(start, end) }
   if start < 0 { fail InvalidNumber { what: "start time", value: F64(start) } }
   if end > last_time { fail InvalidNumber { what: "end time", value: F64(end) } }
@@ -27,6 +30,8 @@ pub fn Interval.new(start: Int, end: Int) -> Interval fails InvalidNumber | Time
 
 // Returns the length in milliseconds.
 pub fn Interval.duration(self) -> Int { @end - @start }
+
+internal spec fn Interval.holds(self, time: Int) -> Bool { @start <= time < @end }
 
 // Returns the part of this interval that's between two times, or none if no part is.
 internal fn Interval.between(self, from: Int, to: Int) -> Interval? {

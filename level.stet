@@ -269,6 +269,17 @@ pub fn Level.plus_independent(self, other: Level) -> Level fails Incompatible | 
 // Averages levels by power, such as readings at several positions, so 60 and 70 dB make 67.40. The
 // result has the first one's reference.
 pub fn Level.mean(levels: [Level]) -> Level fails Incompatible | NothingToAverage | OutOfRange {
+  spec are_compatible = levels.all(level => level.reference.is_compatible(levels[0].reference))
+
+  claim (fails NothingToAverage) == levels.is_empty()
+  claim if not are_compatible { fails }
+  claim if fails Incompatible(_) { not are_compatible }
+  claim if succeeds {
+    identical(result.reference, levels[0].reference)
+      and result.is_silent() == levels.all(level => level.is_silent())
+      and result.is_upper_bound() == levels.any(level => level.is_upper_bound())
+  }
+
   first = levels.first() else fail NothingToAverage {}
   parts = levels.map(level => level.magnitude_in(first.reference))
   Level { reference: first.reference, magnitude: power_mean(parts) }

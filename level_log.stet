@@ -14,6 +14,8 @@ pub type LevelLog {
   // These go from early to late.
   stretches: List<Stretch>,
 }
+  // No moment is in two entries, so none is counted twice.
+  claim are_apart(@stretches)
 
 LevelLog is Equal
 
@@ -23,6 +25,18 @@ data Stretch { interval: Interval, magnitude: Magnitude }
 // Makes a log from intervals and their levels, in any order, and converts each to the reference.
 pub fn LevelLog.new(entries: [(Interval, Level)], take reference: Reference) -> LevelLog
     fails Incompatible | OutOfRange | TimeProblem {
+  claim if entries.any(entry => not entry.1.reference.is_compatible(old reference)) { fails }
+  claim if fails Incompatible(_) {
+    entries.any(entry => not entry.1.reference.is_compatible(old reference))
+  }
+
+  claim if succeeds { result.stretches.size == entries.size }
+  claim if succeeds {
+    identical(result.reference, old reference) and every (interval, level) in entries {
+      result.has_entry(interval, level.relative_to(old reference))
+    }
+  }
+
   var stretches = entries.map(((interval, level)) => Stretch {
     interval,
     magnitude: level.magnitude_in(reference),
@@ -41,6 +55,18 @@ pub fn LevelLog.new(entries: [(Interval, Level)], take reference: Reference) -> 
 // Makes a log from durations in milliseconds and their levels, laid end to end from 0.
 pub fn LevelLog.from_durations(entries: [(Int, Level)], take reference: Reference) -> LevelLog
     fails Incompatible | InvalidNumber | OutOfRange | TimeProblem {
+  claim if succeeds {
+    identical(result.reference, old reference) and result.stretches.size == entries.size
+  }
+
+  claim if succeeds {
+    every i, stretch in result.stretches {
+      stretch.interval.start == (if i == 0 { 0 } else { result.stretches[i - 1].interval.end })
+        and stretch.interval.end == stretch.interval.start + entries[i].0
+        and identical(stretch.magnitude, entries[i].1.relative_to(old reference).magnitude)
+    }
+  }
+
   var stretches = List<Stretch>(), start = 0
   for (duration, level) in entries {
     end = start.checked_add(duration)
@@ -58,6 +84,11 @@ pub fn LevelLog.from_durations(entries: [(Int, Level)], take reference: Referenc
 
 // Returns each interval with its level, from early to late.
 pub fn LevelLog.entries(self) -> List<(Interval, Level)> {
+  claim result.size == @stretches.size
+  claim every i, (interval, level) in result {
+    interval == @stretches[i].interval and identical(level, @as_level(@stretches[i].magnitude))
+  }
+
   @stretches.map(stretch => (stretch.interval, @as_level(stretch.magnitude)))
 }
 
@@ -130,10 +161,54 @@ fn by_duration(stretches: [Stretch]) -> List<Share> {
 
 // Returns the time that counts, from early to late. Every answer starts from here.
 fn LevelLog.counted(self, chosen: Interval?, gaps: TimeGaps) -> List<Stretch> fails TimeProblem {
+  claim if succeeds { not result.is_empty() and are_apart(result) }
+
+  // Just the moments that should count do, and each at the level that it should.
+  claim if succeeds {
+    every time: Int { covers(result, time) == @should_count(time, chosen, gaps) }
+  }
+
+  claim if succeeds {
+    every stretch in result {
+      @is_cut_from_entry(stretch) or (gaps is :silent and @is_silent_gap(stretch))
+    }
+  }
+
+  claim if gaps is :refused and @has_gap(chosen) { fails TimeProblem.gap(_) }
+  claim if fails TimeProblem.gap(gap) { gaps is :refused and @is_first_gap(gap, chosen) }
+  claim if fails {
+    (fails TimeProblem.gap(_)) or every time: Int { not @should_count(time, chosen, gaps) }
+  }
+
   window = chosen else @extent() else fail TimeProblem.no_time
   first = @stretches.partition_point(stretch => stretch.interval.end <= window.start)
   var counted = List<Stretch>(), reached = window.start
-  for stretch in @stretches[first..] {
+  prove every time: Int { @is_in_window(time, chosen) == window.holds(time) }
+  for at in first..@stretches.size {
+    // The window is done up to `reached`, and no entry that's left has any of that part.
+    invariant reached
+      == if at == first { window.start } else { min(@stretches[at - 1].interval.end, window.end) }
+    invariant window.start <= reached <= window.end
+    invariant every i in 0..at { min(@stretches[i].interval.end, window.end) <= reached }
+    invariant every i in at..@stretches.size {
+      reached <= max(@stretches[i].interval.start, window.start)
+        and window.start < @stretches[i].interval.end
+    }
+
+    invariant are_apart(counted) and counted.all(piece => piece.interval.end <= reached)
+    invariant every time: Int {
+      covers(counted, time) == (time < reached and @should_count(time, chosen, gaps))
+    }
+
+    invariant every piece in counted {
+      @is_cut_from_entry(piece) or (gaps is :silent and @is_silent_gap(piece))
+    }
+
+    invariant if gaps is :refused {
+      every time in window.start..reached { covers(@stretches, time) }
+    }
+
+    stretch = @stretches[at]
     inside = stretch.interval.between(window.start, window.end) else break
     if window.between(reached, inside.start) is some(gap) { count_gap(edit counted, gap, gaps) }
     counted.push(Stretch { interval: inside, magnitude: stretch.magnitude })
@@ -162,4 +237,58 @@ fn LevelLog.extent(self) -> Interval? {
 
 fn LevelLog.as_level(self, magnitude: Magnitude) -> Level {
   Level.from_magnitude(magnitude, @reference)
+}
+
+// Whether the stretches go from early to late, and no moment is in two of them.
+spec fn are_apart(stretches: [Stretch]) -> Bool {
+  every i in 1..stretches.size { stretches[i - 1].interval.end <= stretches[i].interval.start }
+}
+
+spec fn covers(stretches: [Stretch], time: Int) -> Bool {
+  stretches.any(stretch => stretch.interval.holds(time))
+}
+
+spec fn LevelLog.has_entry(self, interval: Interval, level: Level) -> Bool {
+  any stretch in @stretches {
+    stretch.interval == interval and identical(@as_level(stretch.magnitude), level)
+  }
+}
+
+spec fn LevelLog.is_in_window(self, time: Int, chosen: Interval?) -> Bool {
+  if chosen is some(window) { return window.holds(time) }
+  not @stretches.is_empty()
+    and @stretches[0].interval.start <= time < @stretches[@stretches.size - 1].interval.end
+}
+
+spec fn LevelLog.should_count(self, time: Int, window: Interval?, gaps: TimeGaps) -> Bool {
+  @is_in_window(time, window) and (gaps is :silent or covers(@stretches, time))
+}
+
+spec fn LevelLog.is_unmeasured(self, time: Int, window: Interval?) -> Bool {
+  @is_in_window(time, window) and not covers(@stretches, time)
+}
+
+spec fn LevelLog.has_gap(self, window: Interval?) -> Bool {
+  any time: Int { @is_unmeasured(time, window) }
+}
+
+// Whether this is all of the unmeasured time in the window, up to and including its own end.
+spec fn LevelLog.is_first_gap(self, gap: Interval, window: Interval?) -> Bool {
+  every time: Int {
+    if time <= gap.end { @is_unmeasured(time, window) == gap.holds(time) }
+  }
+}
+
+spec fn LevelLog.is_cut_from_entry(self, piece: Stretch) -> Bool {
+  any entry in @stretches {
+    entry.interval.start <= piece.interval.start
+      and piece.interval.end <= entry.interval.end
+      and identical(piece.magnitude, entry.magnitude)
+  }
+}
+
+spec fn LevelLog.is_silent_gap(self, piece: Stretch) -> Bool {
+  piece.magnitude is :silence and every entry in @stretches {
+    entry.interval.end <= piece.interval.start or piece.interval.end <= entry.interval.start
+  }
 }

@@ -41,6 +41,8 @@ pub fn Period.hours(self) -> Int { (@to - @from - 1).floor_mod(24) + 1 }
 
 // Returns how many of an interval's milliseconds are in the period, over any number of days.
 internal fn Period.time_in(self, interval: Interval) -> Int {
+  claim 0 <= result <= interval.duration()
+
   @time_until(interval.end) - @time_until(interval.start)
 }
 
@@ -71,9 +73,18 @@ PeriodProblem is Shown {
 }
 
 internal fn check_cover(periods: [Period]) fails PeriodProblem {
+  claim succeeds == every hour in 0..24 { periods.count(period => period.has_hour(hour)) == 1 }
+
   for hour in 0..24 {
     count = periods.count(period => (hour - period.from).floor_mod(24) < period.hours())
     if count == 0 { fail PeriodProblem.not_covered(hour) }
     if count > 1 { fail PeriodProblem.covered_twice(hour) }
   }
+}
+
+// Whether the hour that starts at this one on the clock is in the period.
+internal spec fn Period.has_hour(self, hour: Int) -> Bool {
+  from = @from % 24
+  to = @to % 24
+  if from < to { from <= hour < to } else { from <= hour or hour < to }
 }

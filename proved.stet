@@ -3,7 +3,9 @@
 import ./background { Margin, correction }
 import ./decibels { Decibels }
 import ./gain { Gain }
+import ./interval { Interval }
 import ./level { Level, NoNumber, Reading }
+import ./period { Period }
 import ./reference { Reference }
 
 pub proof fn gains_add_and_cancel(a: Gain, b: Gain) {
@@ -261,4 +263,18 @@ proof fn sides_of_margin(gap: F64, high: F64, low: F64, margin: F64) {
 
   claim if high - low <= margin - 1.01e-9 { gap < margin - 1e-9 }
   claim if high - low >= margin - 0.99e-9 { gap >= margin - 1e-9 }
+}
+
+// A millisecond is in a period exactly when its hour on the clock is, and cutting an interval loses
+// or gains none. Together these say that any interval's time in a period is counted right.
+pub proof fn one_millisecond(period: Period, moment: Interval) {
+  require moment.end == moment.start + 1
+
+  claim period.time_in(moment) == if period.has_hour(moment.start / 3_600_000 % 24) { 1 } else { 0 }
+}
+
+pub proof fn cut_interval(period: Period, first: Interval, second: Interval, whole: Interval) {
+  require whole.start == first.start, first.end == second.start, second.end == whole.end
+
+  claim period.time_in(whole) == period.time_in(first) + period.time_in(second)
 }

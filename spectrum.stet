@@ -227,6 +227,23 @@ pub fn Spectrum.plus_independent(self, other: Spectrum) -> Spectrum
 // reference.
 pub fn Spectrum.mean(spectra: [Spectrum]) -> Spectrum
     fails BandProblem | Incompatible | NothingToAverage | OutOfRange {
+  claim (fails NothingToAverage) == spectra.is_empty()
+  claim if succeeds {
+    result.is_laid_out_like(spectra[0])
+      and spectra.all(spectrum => spectra[0].lines_up_with(spectrum))
+  }
+
+  claim if fails BandProblem(_) { spectra.any(spectrum => spectrum.bands != spectra[0].bands) }
+  claim if fails Incompatible(_) {
+    spectra.any(spectrum => not spectrum.reference.is_compatible(spectra[0].reference))
+  }
+
+  claim if succeeds {
+    every i, mean in result.magnitudes {
+      (mean is :bound(_, _)) == spectra.any(spectrum => spectrum.magnitudes[i] is :bound(_, _))
+    }
+  }
+
   first = spectra.first() else fail NothingToAverage {}
   rows = spectra.map(spectrum => first.aligned(spectrum))
   var means = List<Magnitude>()
