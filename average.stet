@@ -23,12 +23,17 @@ pub fn power_mean(parts: [Magnitude]) -> Magnitude fails OutOfRange {
       and (result is :bound(_, _)) == parts.any(part => part is :bound(_, _))
   }
 
+  claim if succeeds and not parts.is_empty() { is_among(result, parts) }
+
   weighted_mean(parts.map(magnitude => Share { magnitude, weight: 1 }))
 }
 
 // Does the same, with each value counted by its weight.
 pub fn weighted_mean(shares: [Share]) -> Magnitude fails OutOfRange {
   claim if succeeds { is_of_their_kind(result, shares) }
+  claim if succeeds and not shares.is_empty() {
+    is_among(result, shares.map(share => share.magnitude))
+  }
 
   upper = mean_of_ends(shares, share => share.magnitude.ceiling()) else return :silence
   if not has_bound(shares) { return :known(upper) }
@@ -56,17 +61,45 @@ pub spec fn is_of_their_kind(value: Magnitude, shares: [Share]) -> Bool {
     and (value is :bound(_, _)) == shares.any(share => share.magnitude is :bound(_, _))
 }
 
+// Whether each end of a mean is no higher than that end of some part, and no lower than another's.
+pub spec fn is_among(mean: Magnitude, parts: [Magnitude]) -> Bool {
+  parts.any(part => is_no_higher(mean.ceiling(), part.ceiling()))
+    and parts.any(part => is_no_higher(part.ceiling(), mean.ceiling()))
+    and parts.any(part => is_no_higher(mean.floor(), part.floor()))
+    and parts.any(part => is_no_higher(part.floor(), mean.floor()))
+}
+
+// This goes both by the gap that a comparison uses, and by the numbers that a caller reads.
+spec fn is_no_higher(end: Decibels?, other: Decibels?) -> Bool {
+  own = end else return true
+  other is some(limit) and not (own.minus(limit) > 0.0) and not (own.value() > limit.value())
+}
+
+proof fn is_no_higher_than_itself(end: Decibels) { claim is_no_higher(end, end) }
+
 pub fn has_bound(shares: [Share]) -> Bool { shares.any(share => share.magnitude is :bound(_, _)) }
 
 // Averages one end of each share, or returns none if those are all silence.
 fn mean_of_ends(shares: [Share], end_of: pure fn(Share) -> Decibels?) -> Decibels?
     fails OutOfRange {
+  claim if succeeds {
+    (result is none) == shares.all(share => end_of(share) is none)
+  }
+
+  claim if succeeds and not shares.is_empty() {
+    shares.any(share => is_no_higher(result, end_of(share)))
+      and shares.any(share => is_no_higher(end_of(share), result))
+  }
+
   top = try highest(shares, end_of)
   mean = top.shifted(offset_from(top, shares, end_of, F64(total_weight(shares))))
+
+  proof is_no_higher_than_itself(top)
 
   // If one end has nearly all the weight, rounding can carry the mean a hair past it.
   if is_over(mean, top) { return top }
   bottom = lowest(shares, end_of) else return mean
+  proof is_no_higher_than_itself(bottom)
   if is_over(bottom, mean) { bottom } else { mean }
 }
 
@@ -98,8 +131,16 @@ pub fn total_weight(shares: [Share]) -> i128 { shares.sum(share => i128(share.we
 
 // Returns the lowest of one end of each share, or none if that's silence or there are no shares.
 fn lowest(shares: [Share], end_of: pure fn(Share) -> Decibels?) -> Decibels? {
+  claim shares.is_empty() or shares.any(share => identical(end_of(share), result))
+
   var bottom: Decibels? = none
-  for share in shares {
+  for at, share in shares {
+    invariant if bottom is none {
+      at == 0
+    } else {
+      shares.any(one => identical(end_of(one), bottom))
+    }
+
     decibels = try end_of(share)
     if bottom is some(so_far) and decibels.minus(so_far) >= 0.0 { continue }
     bottom = decibels

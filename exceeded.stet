@@ -11,6 +11,9 @@ pub type Percent = Int where 0 <= it <= 100
 pub fn exceeded(shares: [Share], percent: Percent) -> Magnitude {
   require not shares.is_empty()
 
+  claim are_ends_exceeded(result, shares, percent)
+  claim result is :silence or (result is :bound(_, _)) == has_bound(shares)
+
   upper = exceeded_end(shares, percent, share => share.magnitude.ceiling()) else return :silence
   if not has_bound(shares) { return :known(upper) }
   :bound(exceeded_end(shares, percent, share => share.magnitude.floor()), upper)
@@ -26,20 +29,45 @@ fn exceeded_end(
 ) -> Decibels? {
   require not shares.is_empty()
 
+  claim is_exceeded(result, shares, percent, end_of)
+
   var ranked = shares.map(share => Ranked {
     end: end_of(share),
     rank: rank_of(end_of(share)),
     weight: share.weight,
   })
 
+  spec unsorted = ranked
   ranked.sort_with((a, b) => a.rank > b.rank)
 
   // Steps down from the highest end, for as long as the weight that's left behind is allowed.
   allowed = total_weight(shares) * percent / 100
   var at = 0, passed: i128 = 0
   while at < ranked.size - 1 and passed + ranked[at].weight <= allowed {
+    invariant 0 <= at < ranked.size
+      and passed == ranked[..at].sum(one => one.weight)
+      and passed <= allowed
+
     passed += ranked[at].weight
     at += 1
+  }
+
+  proof weight_over_is_at_most_passed(ranked, at)
+  prove every share in shares {
+    if rank_of(end_of(share)) < ranked[at].rank {
+      ranked_weight_over(ranked, rank_of(end_of(share))) >= passed + ranked[at].weight
+    }
+  } by {
+    if rank_of(end_of(share)) < ranked[at].rank {
+      weight_over_lower(ranked, at, rank_of(end_of(share)))
+    }
+  }
+
+  prove every share in shares {
+    weight_over(end_of(share), shares, end_of) == ranked_weight_over(ranked, rank_of(end_of(share)))
+  } by {
+    sorting_keeps_weight_over(unsorted, ranked, rank_of(end_of(share)))
+    ranking_keeps_weight_over(shares, unsorted, end_of(share), end_of)
   }
 
   ranked[at].end
@@ -48,7 +76,92 @@ fn exceeded_end(
 // Returns an end in billionths of a billionth of a decibel, with silence below them all. Unlike the
 // differences of floats, these are sure to put any ends in one order.
 fn rank_of(end: Decibels?) -> i128 {
+  claim never panics
+
   decibels = end else return i128.min_value()
   rest = (decibels.rest * 1e18).to_int() else panic("the rest is at most a hundredth")
   i128(decibels.whole.units) * 10_000_000_000_000_000 + rest
+}
+
+// If the upper end is silence, so is the lower.
+pub spec fn are_ends_exceeded(value: Magnitude, shares: [Share], percent: Int) -> Bool {
+  is_exceeded(value.ceiling(), shares, percent, share => share.magnitude.ceiling())
+    and (value is :silence
+      or is_exceeded(value.floor(), shares, percent, share => share.magnitude.floor()))
+}
+
+// Whether this is the lowest of the shares' ends that at most `percent` of the weight is higher
+// than.
+spec fn is_exceeded(
+  end: Decibels?,
+  shares: [Share],
+  percent: Int,
+  end_of: pure fn(Share) -> Decibels?,
+) -> Bool {
+  allowed = percent * shares.sum(share => share.weight)
+  shares.any(share => identical(end_of(share), end))
+    and 100 * weight_over(end, shares, end_of) <= allowed
+    and every share in shares {
+      if rank_of(end_of(share)) < rank_of(end) {
+        100 * weight_over(end_of(share), shares, end_of) > allowed
+      }
+    }
+}
+
+spec fn weight_over(end: Decibels?, shares: [Share], end_of: pure fn(Share) -> Decibels?) -> Int {
+  shares.sum(share => if rank_of(end_of(share)) > rank_of(end) { share.weight } else { 0 })
+}
+
+spec fn ranked_weight_over(ranked: [Ranked], rank: Int) -> Int {
+  ranked.sum(one => if one.rank > rank { one.weight } else { 0 })
+}
+
+spec fn is_descending(ranked: [Ranked]) -> Bool {
+  every i in 1..ranked.size { ranked[i - 1].rank >= ranked[i].rank }
+}
+
+proof fn weight_over_is_at_most_passed(ranked: [Ranked], at: Int) {
+  require is_descending(ranked), 0 <= at < ranked.size
+
+  claim ranked_weight_over(ranked, ranked[at].rank) <= ranked[..at].sum(one => one.weight)
+
+  prove ranked_weight_over(ranked, ranked[at].rank)
+    == ranked_weight_over(ranked[..at], ranked[at].rank)
+      + ranked_weight_over(ranked[at..], ranked[at].rank)
+}
+
+proof fn weight_over_lower(ranked: [Ranked], at: Int, rank: Int) {
+  require is_descending(ranked), 0 <= at < ranked.size, rank < ranked[at].rank
+
+  claim ranked_weight_over(ranked, rank) >= ranked[..at].sum(one => one.weight) + ranked[at].weight
+
+  prove ranked_weight_over(ranked, rank)
+    == ranked_weight_over(ranked[..at + 1], rank) + ranked_weight_over(ranked[at + 1..], rank)
+}
+
+proof fn sorting_keeps_weight_over(unsorted: [Ranked], sorted: [Ranked], rank: Int) {
+  require is_permutation(sorted, unsorted)
+
+  claim ranked_weight_over(sorted, rank) == ranked_weight_over(unsorted, rank)
+
+  permutation_sum(sorted, unsorted, one => if one.rank > rank { one.weight } else { 0 })
+}
+
+proof fn ranking_keeps_weight_over(
+  shares: [Share],
+  ranked: [Ranked],
+  end: Decibels?,
+  end_of: pure fn(Share) -> Decibels?,
+) {
+  require ranked.size == shares.size
+  require every i, share in shares {
+    ranked[i].rank == rank_of(end_of(share)) and ranked[i].weight == share.weight
+  }
+
+  claim weight_over(end, shares, end_of) == ranked_weight_over(ranked, rank_of(end))
+
+  last = shares.size - 1
+  if last >= 0 {
+    ranking_keeps_weight_over(shares[..last], ranked[..last], end, end_of)
+  }
 }

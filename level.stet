@@ -1,4 +1,4 @@
-import ./average { NothingToAverage, power_mean }
+import ./average { NothingToAverage, is_among, power_mean }
 import ./background { Margin, default_margin, subtract }
 import ./decibels { Decibels }
 import ./gain { Gain }
@@ -278,6 +278,10 @@ pub fn Level.mean(levels: [Level]) -> Level fails Incompatible | NothingToAverag
     identical(result.reference, levels[0].reference)
       and result.is_silent() == levels.all(level => level.is_silent())
       and result.is_upper_bound() == levels.any(level => level.is_upper_bound())
+  }
+
+  claim if succeeds {
+    is_among(result.magnitude, levels.map(level => level.magnitude_in(levels[0].reference)))
   }
 
   first = levels.first() else fail NothingToAverage {}

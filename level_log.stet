@@ -1,10 +1,12 @@
-import ./average { Share, Weight, spread, weighted_mean }
-import ./exceeded { Percent, exceeded }
+import ./average { Share, Weight, is_among, spread, weighted_mean }
+import ./exceeded { Percent, are_ends_exceeded, exceeded }
 import ./interval { Interval, TimeProblem, ms_per_hour }
 import ./level { Level }
 import ./magnitude { Magnitude }
 import ./numbers { InvalidNumber, OutOfRange }
-import ./period { Period, PeriodProblem, check_cover, day_evening_and_night }
+import ./period {
+  Period, PeriodProblem, check_cover, cover_once, day_evening_and_night, is_in_some_period,
+}
 import ./reference { Incompatible, Reference }
 
 // Levels over time, all in one reference. There may be gaps between its entries.
@@ -28,6 +30,12 @@ pub fn LevelLog.new(entries: [(Interval, Level)], take reference: Reference) -> 
   claim if entries.any(entry => not entry.1.reference.is_compatible(old reference)) { fails }
   claim if fails Incompatible(_) {
     entries.any(entry => not entry.1.reference.is_compatible(old reference))
+  }
+
+  claim if fails TimeProblem(_) {
+    any i, (one, _) in entries {
+      any j, (other, _) in entries { i != j and one.start < other.end and other.start < one.end }
+    }
   }
 
   claim if succeeds { result.stretches.size == entries.size }
@@ -100,6 +108,15 @@ pub type TimeGaps = refused | skipped | silent
 // the default window runs from the first start to the last end.
 pub fn LevelLog.equivalent(self, window: Interval? = none, gaps: TimeGaps = :refused) -> Level
     fails OutOfRange | TimeProblem {
+  claim if gaps is :refused and @has_gap(window) { fails TimeProblem.gap(_) }
+  claim if succeeds {
+    identical(result.reference, @reference) and result.is_upper_bound() == @has_bound_in(window)
+  }
+
+  claim if succeeds {
+    is_among(result.magnitude, @counted(window, gaps).map(stretch => stretch.magnitude))
+  }
+
   @as_level(weighted_mean(by_duration(@counted(window, gaps))))
 }
 
@@ -110,6 +127,11 @@ pub fn LevelLog.exposure(
   gaps: TimeGaps = :refused,
   duration: Int = 8 * ms_per_hour,
 ) -> Level fails InvalidNumber | OutOfRange | TimeProblem {
+  claim if gaps is :refused and @has_gap(window) { fails }
+  claim if succeeds {
+    identical(result.reference, @reference) and result.is_upper_bound() == @has_bound_in(window)
+  }
+
   if duration <= 0 {
     fail InvalidNumber { what: "duration", value: F64(duration) }
   }
@@ -125,12 +147,32 @@ pub fn LevelLog.day_evening_night(
   gaps: TimeGaps = :refused,
   periods: [Period] = day_evening_and_night,
 ) -> Level fails OutOfRange | PeriodProblem | TimeProblem {
+  claim if gaps is :refused and @has_gap(window) { fails }
+  claim if succeeds {
+    identical(result.reference, @reference) and result.is_upper_bound() == @has_bound_in(window)
+  }
+
+  claim if succeeds { cover_once(periods) }
+
   check_cover(periods)
   counted = @counted(window, gaps)
+  prove every stretch in counted {
+    periods.any(period => period.time_in(stretch.interval) > 0)
+  } by {
+    is_in_some_period(stretch.interval, periods)
+  }
+
   @as_level(weighted_mean(periods.map(period => share_of_day(period, counted))))
 }
 
 fn share_of_day(period: Period, counted: [Stretch]) -> Share fails OutOfRange | PeriodProblem {
+  claim (fails PeriodProblem) == counted.all(stretch => period.time_in(stretch.interval) == 0)
+  claim if succeeds {
+    (result.magnitude is :bound(_, _)) == counted.any(
+      stretch => stretch.magnitude is :bound(_, _) and period.time_in(stretch.interval) > 0
+    )
+  }
+
   shares = counted.filter_map(stretch => Share {
     magnitude: stretch.magnitude,
     weight: try Weight.of(period.time_in(stretch.interval)),
@@ -148,11 +190,28 @@ pub fn LevelLog.exceeded_for(
   window: Interval? = none,
   gaps: TimeGaps = :refused,
 ) -> Level fails InvalidNumber | TimeProblem {
+  claim if gaps is :refused and @has_gap(window) { fails }
+  claim if succeeds {
+    identical(result.reference, @reference)
+      and result.is_upper_bound() == (@has_bound_in(window) and not result.is_silent())
+  }
+
+  claim (fails InvalidNumber) == not (0 <= percent <= 100)
+  claim if succeeds {
+    are_ends_exceeded(result.magnitude, by_duration(@counted(window, gaps)), percent)
+  }
+
   checked = Percent.of(percent) else fail InvalidNumber { what: "percentage", value: F64(percent) }
   @as_level(exceeded(by_duration(@counted(window, gaps)), checked))
 }
 
 fn by_duration(stretches: [Stretch]) -> List<Share> {
+  claim result.size == stretches.size
+  claim every i, stretch in stretches {
+    identical(result[i].magnitude, stretch.magnitude)
+      and result[i].weight == stretch.interval.end - stretch.interval.start
+  }
+
   stretches.map(stretch => Share {
     magnitude: stretch.magnitude,
     weight: stretch.interval.duration(),
@@ -172,6 +231,10 @@ fn LevelLog.counted(self, chosen: Interval?, gaps: TimeGaps) -> List<Stretch> fa
     every stretch in result {
       @is_cut_from_entry(stretch) or (gaps is :silent and @is_silent_gap(stretch))
     }
+  }
+
+  claim if succeeds {
+    result.any(piece => piece.magnitude is :bound(_, _)) == @has_bound_in(chosen)
   }
 
   claim if gaps is :refused and @has_gap(chosen) { fails TimeProblem.gap(_) }
@@ -207,6 +270,10 @@ fn LevelLog.counted(self, chosen: Interval?, gaps: TimeGaps) -> List<Stretch> fa
     invariant if gaps is :refused {
       every time in window.start..reached { covers(@stretches, time) }
     }
+
+    invariant counted.any(piece => piece.magnitude is :bound(_, _))
+      == any i in first..at { @stretches[i].magnitude is :bound(_, _) }
+    invariant every i in first..at { @stretches[i].interval.start < window.end }
 
     stretch = @stretches[at]
     inside = stretch.interval.between(window.start, window.end) else break
@@ -258,6 +325,15 @@ spec fn LevelLog.is_in_window(self, time: Int, chosen: Interval?) -> Bool {
   if chosen is some(window) { return window.holds(time) }
   not @stretches.is_empty()
     and @stretches[0].interval.start <= time < @stretches[@stretches.size - 1].interval.end
+}
+
+spec fn LevelLog.has_bound_in(self, chosen: Interval?) -> Bool {
+  any entry in @stretches {
+    entry.magnitude is :bound(_, _)
+      and if chosen is some(window) {
+        entry.interval.start < window.end and window.start < entry.interval.end
+      }
+  }
 }
 
 spec fn LevelLog.should_count(self, time: Int, window: Interval?, gaps: TimeGaps) -> Bool {

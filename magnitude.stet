@@ -90,6 +90,7 @@ fn sum_of_ends(parts: [Magnitude], end_of: pure fn(Magnitude) -> Decibels?) -> D
 // Returns the highest of one end of each part, or none if those are all silence.
 pub fn highest<Part>(parts: [Part], end_of: pure fn(Part) -> Decibels?) -> Decibels? {
   claim (result is none) == parts.all(part => end_of(part) is none)
+  claim result is none or parts.any(part => identical(end_of(part), result))
 
   var top: Decibels? = none
   for part in parts {

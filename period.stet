@@ -42,6 +42,7 @@ pub fn Period.hours(self) -> Int { (@to - @from - 1).floor_mod(24) + 1 }
 // Returns how many of an interval's milliseconds are in the period, over any number of days.
 internal fn Period.time_in(self, interval: Interval) -> Int {
   claim 0 <= result <= interval.duration()
+  claim if @has_hour(interval.start / ms_per_hour % 24) { result > 0 }
 
   @time_until(interval.end) - @time_until(interval.start)
 }
@@ -73,7 +74,7 @@ PeriodProblem is Shown {
 }
 
 internal fn check_cover(periods: [Period]) fails PeriodProblem {
-  claim succeeds == every hour in 0..24 { periods.count(period => period.has_hour(hour)) == 1 }
+  claim succeeds == cover_once(periods)
 
   for hour in 0..24 {
     count = periods.count(period => (hour - period.from).floor_mod(24) < period.hours())
@@ -87,4 +88,19 @@ internal spec fn Period.has_hour(self, hour: Int) -> Bool {
   from = @from % 24
   to = @to % 24
   if from < to { from <= hour < to } else { from <= hour or hour < to }
+}
+
+internal spec fn cover_once(periods: [Period]) -> Bool {
+  every hour in 0..24 { periods.count(period => period.has_hour(hour)) == 1 }
+}
+
+internal proof fn is_in_some_period(interval: Interval, periods: [Period]) {
+  require cover_once(periods)
+
+  claim periods.any(period => period.time_in(interval) > 0)
+
+  hour = interval.start / ms_per_hour % 24
+  prove 0 <= hour < 24
+  prove periods.count(period => period.has_hour(hour)) == 1
+  prove periods.any(period => period.has_hour(hour))
 }

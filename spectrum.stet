@@ -1,4 +1,4 @@
-import ./average { NothingToAverage, power_mean }
+import ./average { NothingToAverage, is_among, power_mean }
 import ./background { Margin, default_margin, subtract }
 import ./band { Band, BandProblem, Width, are_apart, check_apart, has_no_gap }
 import ./gain { Gain }
@@ -244,10 +244,26 @@ pub fn Spectrum.mean(spectra: [Spectrum]) -> Spectrum
     }
   }
 
+  claim if succeeds {
+    every i, mean in result.magnitudes {
+      is_among(mean, spectra.map(spectrum => spectrum.level(i).magnitude_in(result.reference)))
+    }
+  }
+
   first = spectra.first() else fail NothingToAverage {}
   rows = spectra.map(spectrum => first.aligned(spectrum))
   var means = List<Magnitude>()
-  for i in 0..first.bands.size { means.push(power_mean(rows.map(row => row[i]))) }
+  for i in 0..first.bands.size {
+    column = rows.map(row => row[i])
+
+    // The claims can be proved without this, but only by a long search.
+    prove identical(
+      column,
+      spectra.map(spectrum => spectrum.level(i).magnitude_in(first.reference)),
+    )
+    means.push(power_mean(column))
+  }
+
   first.with_magnitudes(means)
 }
 
