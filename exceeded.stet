@@ -124,27 +124,18 @@ proof fn weight_over_is_at_most_passed(ranked: [Ranked], at: Int) {
   require is_descending(ranked), 0 <= at < ranked.size
 
   claim ranked_weight_over(ranked, ranked[at].rank) <= ranked[..at].sum(one => one.weight)
-
-  prove ranked_weight_over(ranked, ranked[at].rank)
-    == ranked_weight_over(ranked[..at], ranked[at].rank)
-      + ranked_weight_over(ranked[at..], ranked[at].rank)
 }
 
 proof fn weight_over_lower(ranked: [Ranked], at: Int, rank: Int) {
   require is_descending(ranked), 0 <= at < ranked.size, rank < ranked[at].rank
 
   claim ranked_weight_over(ranked, rank) >= ranked[..at].sum(one => one.weight) + ranked[at].weight
-
-  prove ranked_weight_over(ranked, rank)
-    == ranked_weight_over(ranked[..at + 1], rank) + ranked_weight_over(ranked[at + 1..], rank)
 }
 
 proof fn sorting_keeps_weight_over(unsorted: [Ranked], sorted: [Ranked], rank: Int) {
   require is_permutation(sorted, unsorted)
 
   claim ranked_weight_over(sorted, rank) == ranked_weight_over(unsorted, rank)
-
-  permutation_sum(sorted, unsorted, one => if one.rank > rank { one.weight } else { 0 })
 }
 
 proof fn ranking_keeps_weight_over(

@@ -100,7 +100,5 @@ internal proof fn is_in_some_period(interval: Interval, periods: [Period]) {
   claim periods.any(period => period.time_in(interval) > 0)
 
   hour = interval.start / ms_per_hour % 24
-  prove 0 <= hour < 24
   prove periods.count(period => period.has_hour(hour)) == 1
-  prove periods.any(period => period.has_hour(hour))
 }
