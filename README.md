@@ -49,6 +49,7 @@ A **Level** is silence, a known number of decibels or an upper bound. A bound ha
 | Add unrelated sources | `plus_independent(other)`, `Level.independent_sum(levels, reference)` |
 | Add sources at known phases | `plus_coherent(other, degrees)`, `Level.coherent_sum(phasors, reference)` |
 | Remove background noise | `minus_background(background, margin: 3)`. Under the margin, you get the total as an upper bound |
+| Average several by power | `Level.mean(levels)`, in the first one's reference |
 | Change the reference | `relative_to(reference)`, or between power and amplitude `across_impedance(ohms, reference)` |
 | Compare | `gain_over(other)`, `is_above(other)` |
 
@@ -67,14 +68,63 @@ A **Spectrum** has a level for each **Band**. Bands are the standard ones, from 
 | Weight it | `a_weighted()`, `c_weighted()`, `weighted(name, band => gain)` |
 | Pass it through a wall or a filter | `filtered(band => gain)` |
 | Merge it into wider bands | `merged(:octave)`, `merged_into(bands)`. If part of a wider band has no level, these fail unless you pass `gaps: :silent` |
-| Work a band at a time | `apply`, `relative_to`, `plus_independent`, `minus_background` |
+| Work a band at a time | `apply`, `relative_to`, `plus_independent`, `minus_background`, `Spectrum.mean(spectra)` |
 
 Three things can give you a wrong number with no error:
 - **A total doesn't notice missing bands.** It covers just those that it's given, so check that yours span the range that you need.
 - **Weight before you merge.** A band gets the weighting of its center, however wide it is. Thirds of 80, 60 and 60 dB from 25 to 40 Hz make 35.85 dB(A) if they're weighted first, and 40.65 if they're merged first.
 - **Use standard bands for octaves** and their fractions, from `Band.standard` or `Band.series`. A band of your own is weighted at its plain middle, so `Band(22.4, 45.0)` comes out 1.4 dB(A) above the standard 31.5 Hz octave.
 
-A call that can't give a true answer fails, with `Incompatible`, `NoNumber`, `AlreadyWeighted`, `BandProblem`, `InvalidNumber` or `OutOfRange`. `across_impedance` fails with `Incompatible` for any two references that no impedance converts, even dBm and dBW, which `relative_to` does. NOTES.md has the finer rules, including how each call works out a bound's ends.
+A **LevelLog** has a steady level for each **Interval**, which runs from its start until just before its end. Times are whole milliseconds, from 0 to 10^13, after a midnight that you pick. Here are a worker's day and a site's log:
+
+```stet
+import acoustics/levels { Interval, Level, LevelLog, dba }
+
+const minute = 60_000
+const hour = 60 * minute
+
+fn main() {
+  tasks = [(2 * hour, 92.0), (330 * minute, 80.0), (30 * minute, 98.0), (2 * hour, 70.0)]
+  day = LevelLog.from_durations(tasks.map(task => (task.0, Level(task.1, dba))), dba)
+  Console.print("{day.equivalent()}")  // 88.39 dB SPL, A-weighted
+  Console.print("{day.exposure()}")  // 89.35 dB SPL, A-weighted
+  Console.print("{day.exposure().is_above(Level(85.0, dba))}")  // true
+
+  // The meter was off from 12:00 to 13:00. Hour 31 is 07:00 on the second day.
+  entries = [
+    (Interval(7 * hour, 12 * hour), Level(62.0, dba)),
+    (Interval(13 * hour, 19 * hour), Level(58.0, dba)),
+    (Interval(19 * hour, 23 * hour), Level(55.0, dba)),
+    (Interval(23 * hour, 31 * hour), Level(48.0, dba)),
+  ]
+
+  site = LevelLog(entries, dba)
+  _ = site.day_evening_night() catch e {
+    Console.print("{e}")  // the log has no entry from 43200000 to 46800000 ms
+  }
+
+  Console.print("{site.day_evening_night(gaps: :skipped)}")  // 59.59 dB SPL, A-weighted
+  Console.print("{site.exceeded_for(90, gaps: :skipped)}")  // 48.00 dB SPL, A-weighted
+  Console.print("{site.equivalent(Interval(18 * hour, 20 * hour))}")  // 56.75 dB SPL, A-weighted
+}
+```
+
+| To | Call |
+|-|-|
+| Make one | `LevelLog(entries, reference)`, in any order but with no overlaps, or `LevelLog.from_durations(entries, reference)`, end to end from 0 |
+| Read it | `entries()`, in order of time |
+| Get the mean by power over time | `equivalent()` |
+| Spread the same energy over 8 hours | `exposure()`, or over another time `exposure(duration: milliseconds)` |
+| Get the day-evening-night level | `day_evening_night()`, or with your own periods `day_evening_night(periods: [Period(7, 22), Period(22, 7, 10)])` |
+| Find the level exceeded for some of the time | `exceeded_for(percent)`, the lowest level such that at most that percent of the time is higher. Nothing is interpolated |
+
+Each of those four answers takes a `window`, which by default runs from the first start to the last end. An entry counts for just its part inside. Time in the window that has no entry is refused, unless you pass `gaps: :skipped` to leave it out, or `gaps: :silent` to count it as silence. A window with no time to count is refused. If an entry that counts is a bound, so is the answer, unless its upper end is silence.
+
+The day is 07:00 to 19:00. The evening runs to 23:00 with a penalty of 5 dB, and the night to 07:00 with 10 dB. Their equivalent levels are weighted by their 12, 4 and 8 hours, however much of each was measured, and a period with no time to count is refused. Your own periods have to cover the 24 hours exactly once.
+
+**Clock changes aren't known.** Every day has 24 hours, so after the clocks go forward or back, the periods are an hour off the local time, and there's no error. Start a new log at the change, with its times counted by the new clock.
+
+A call that can't give a true answer fails, with `Incompatible`, `NoNumber`, `AlreadyWeighted`, `BandProblem`, `NothingToAverage`, `TimeProblem`, `PeriodProblem`, `InvalidNumber` or `OutOfRange`. `across_impedance` fails with `Incompatible` for any two references that no impedance converts, even dBm and dBW, which `relative_to` does. NOTES.md has the finer rules, including how each call works out a bound's ends.
 
 ## What's proved
 Unless a line says when a call succeeds, it's about the calls that do. Where levels are in references of different sizes, the proofs start from the converted numbers, and converting is only tested.
@@ -115,9 +165,22 @@ Unless a line says when a call succeeds, it's about the calls that do. Where lev
 - The center of a band of your own is inside it.
 - A and C give each band the curve's gain at its center, once. A weighted spectrum can't be weighted again, and it stays weighted through a gain, a new reference, a sum, a background, a crop, a merge and a total. Your own curve or filter is only tested.
 
+**Means and logs**
+- A mean of levels is in the first one's reference. It's silent exactly when all of them are, and a bound exactly when any is. A mean of spectra has the first one's reference and bands, and a band is a bound exactly when it is in any of them. No inputs, incompatible ones and different bands are refused, and those failures are never given wrongly.
+- An interval is accepted exactly when its end is after its start, and both are from 0 to 10^13.
+- A log's entries never overlap, and it's only refused for an overlap if two of them have one. Making one keeps each interval with its own level, durations are laid end to end from 0, and `entries` gives them back in order of time.
+- The time that's picked out for an answer has each measured moment of the window once, at its entry's level. It has the window's other moments only if you pass `gaps: :silent`, and then as silence. What the equivalent level, the exposure and the day-evening-night level work out from that time is only tested.
+- Unless you choose otherwise, all four answers are refused if any moment of the window has no entry. The gap that's named is all of the first one in the window.
+- Each answer is in the log's reference. It's a bound exactly when an entry that reaches into the window is, except that the level exceeded may be silence instead.
+- Periods are accepted exactly when each hour of the day is in just one of them. An interval's time in a period is just its milliseconds that fall in the period's hours, over any number of days.
+- Each end of the level exceeded is the lowest of those ends in the counted time such that at most the given percent of that time is higher. Which of two ends is the higher is only tested.
+
 ## What's only tested
-Every number that comes from a logarithm is only tested: sums, background corrections, the size of each end of a bound, changes of reference, conversions to and from linear values and ratios, band edges, and the weighting curves. The tests compare them with plain textbook formulas on generated inputs, and the A and C weightings with the standard's formulas and published tables. These are only tested too:
-- Whatever values the bounded inputs really have, the true result lies between the two ends, apart from rounding. The test draws chains of gains, sums and backgrounds.
+Every number that comes from a logarithm is only tested: sums, means, equivalent levels, exposures, day-evening-night levels, background corrections, the size of each end of a bound, changes of reference, conversions to and from linear values and ratios, band edges, and the weighting curves. The tests compare them with plain textbook formulas on generated inputs, and the A and C weightings with the standard's formulas and published tables. These are only tested too:
+- Whatever values the bounded inputs really have, the true result lies between the two ends, apart from rounding. The tests draw chains of gains, sums and backgrounds, and logs with each of their answers.
+- Reordering a log's entries, or cutting them into pieces, changes no answer.
+- Each band of a mean of spectra is the mean of that band's levels.
+- A month of one-second entries takes seconds. test/month.stet runs one.
 - Which lower end a sum with phases has, and when that's silence.
 - What a refusal's message says.
 - A quantity is never above itself, when it's reached in different ways and references.
@@ -125,9 +188,11 @@ Every number that comes from a logarithm is only tested: sums, background correc
 - `gain_over` gives the nearest gain, and a band's center is its middle.
 - Adding silence to a level changes nothing, and sources cancel to silence only at 240 dB down.
 - Each ready-made reference has its standard size, quantity and unit, and `across_impedance` joins just the units that it lists.
-- Valid bands and levels are accepted when a spectrum is made, weighted or merged.
+- Valid bands and levels are accepted when a spectrum is made, weighted or merged, and valid inputs to a mean or a log get an answer.
 
 The compiler refuses a level that's used as a gain, an operator on levels, and a change to a level's reference from outside. test/misuse.sh checks that it still does, and `stet test --scripts` runs that.
 
 ## What's checked at run time
+Each end of a mean or an equivalent level is checked on every call against the highest and the lowest of the ends that count in it, and is put back to that one if rounding took it past. It's proved that this keeps it between them.
+
 Two internal assumptions are checked on every call, and would panic: that waves in phase don't cancel, and that a band's number is small. Adding or multiplying gains panics beyond about 9 × 10^16 dB, as any integer overflow does. Passing a margin that isn't above 0 panics too, so check one from outside with `Margin.of`.

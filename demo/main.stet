@@ -1,5 +1,5 @@
-// A tour of the package: a pair of fans, a radio link and a noise survey.
-import levels { Band, Gain, Level, Spectrum, db_microvolt, dbm, spl }
+// A tour of the package: a pair of fans, a radio link, a noise survey and two logs.
+import levels { Band, Gain, Interval, Level, LevelLog, Spectrum, db_microvolt, dba, dbm, spl }
 
 fn two_fans() {
   fan = Level(60.0, spl)
@@ -34,8 +34,35 @@ fn noise_survey() {
   Console.print("  total:          {pump.total()}")
 }
 
+const minute = 60_000
+const hour = 60 * minute
+
+fn workers_day() {
+  tasks = [(2 * hour, 92.0), (330 * minute, 80.0), (30 * minute, 98.0), (2 * hour, 70.0)]
+  day = LevelLog.from_durations(tasks.map(task => (task.0, Level(task.1, dba))), dba)
+  Console.print("A worker's day of 10 hours")
+  Console.print("  equivalent:     {day.equivalent()}")
+  Console.print("  exposure:       {day.exposure()}")
+}
+
+fn site_log() {
+  entries = [
+    (Interval(7 * hour, 12 * hour), Level(62.0, dba)),
+    (Interval(13 * hour, 19 * hour), Level(58.0, dba)),
+    (Interval(19 * hour, 23 * hour), Level(55.0, dba)),
+    (Interval(23 * hour, 31 * hour), Level(48.0, dba)),
+  ]
+
+  site = LevelLog(entries, dba)
+  Console.print("A site's day-evening-night level, with the meter off for an hour")
+  _ = site.day_evening_night() catch e { Console.print("  as it is:       {e}") }
+  Console.print("  gap skipped:    {site.day_evening_night(gaps: :skipped)}")
+}
+
 fn main() {
   two_fans()
   radio_link()
   noise_survey()
+  workers_day()
+  site_log()
 }

@@ -19,5 +19,11 @@ test "the demo prints its tour" {
       250 Hz octave:  65.56 dB SPL, A-weighted
       500 Hz octave:  63.83 dB SPL, A-weighted
       total:          67.83 to 67.84 dB SPL, A-weighted
+    A worker's day of 10 hours
+      equivalent:     88.39 dB SPL, A-weighted
+      exposure:       89.35 dB SPL, A-weighted
+    A site's day-evening-night level, with the meter off for an hour
+      as it is:       the log has no entry from 43200000 to 46800000 ms
+      gap skipped:    59.59 dB SPL, A-weighted
     """
 }
