@@ -1,7 +1,7 @@
 # Notes
 
 ## Open questions about the spec
-None.
+- **When two logs are combined, what about time that only one of them has?** The ticket doesn't say. Taking the other for silence would break rule 13. So would leaving that time out, since no answer would notice that it's missing from the start or the end. So it's refused, even where a background just runs longer than its total, unless the caller passes `gaps: :skipped` or `gaps: :silent`, as for an answer.
 
 ## Rules that must always hold
 1. Gains add and cancel exactly, both among themselves and on a level.
@@ -18,6 +18,8 @@ None.
 12. Every moment counts once: reordering a log's entries, or cutting one into pieces at the same level, moves no answer by more than a billionth of a decibel.
 13. Time that wasn't measured is never skipped or taken for silence unless the caller chose that.
 14. A mean or an equivalent level is never above the highest level that counts in it, nor below the lowest.
+15. When a log is added to another or removed from it, each entry of the result has just the level that the same call gives for their two levels at that time, with both of its ends if it's a bound.
+16. Adding two logs in either order gives the same times and the same physical quantities.
 
 ## The ends of a bound
 A known level or silence is both of its own ends.
@@ -34,6 +36,10 @@ A known level or silence is both of its own ends.
 - A gap that's taken for silence is counted time. So it gives a period time to count, and silence can be the level that's exceeded.
 - A period's hours are from 0 to 24, and both of those are midnight. One that ends at the hour when it starts lasts the whole day.
 - For the level exceeded, a level is higher than another however small the gap, down to about 10^-18 dB. Going by a billionth instead would move no answer by more than that billionth.
+- Two logs that are combined are cut wherever an entry of either starts or ends, and nowhere else. Neighbors at the same level aren't joined.
+- Time that neither of two logs has stays a gap when they're combined, whatever `gaps` is.
+- Refusing two logs for their times names the first time that only one has, for as long as that log has entries and the other has none.
+- Two logs with incompatible references are refused for that, whatever their times, and even if they're empty.
 
 ## Other rules
 - A level, and each end of a bound that isn't silence, has to be within 10^13 dB of its reference, because a float soon stops holding hundredths beyond that. So does one that's converted to be compared or combined, and a period's level before and after its gain.
@@ -41,7 +47,7 @@ A known level or silence is both of its own ends.
 - Refusing any bound says "only bounds on the level are known".
 - A level keeps its fractions of a hundredth. A known one prints to the nearest hundredth. In printing and in `gain_over`, half a hundredth may go either way.
 - `==` compares how levels are written, so 30 dBm isn't equal to 0 dBW.
-- When two levels or spectra combine, the result has the first one's reference.
+- When two levels, spectra or logs combine, the result has the first one's reference.
 - Silence has a reference too, and is refused where that's incompatible. Its `decibels()` is minus infinity.
 - A gap to the background of exactly the margin is enough. It may fall short by a billionth of a decibel, to allow for rounding.
 - A background that's higher than the total isn't an error, since noise varies between measurements. It gives an upper bound.
