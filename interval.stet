@@ -17,6 +17,8 @@ Interval is Shown {
   fn text(self) -> Text { "{@start} to {@end} ms" }
 }
 
+internal const all_time: Interval = Interval { start: 0, end: last_time }
+
 // Makes an interval from two times in milliseconds, each from 0 to 10^13.
 pub fn Interval.new(start: Int, end: Int) -> Interval fails InvalidNumber | TimeProblem {
   claim succeeds == (0 <= start < end <= 10_000_000_000_000)
@@ -63,4 +65,11 @@ TimeProblem is Shown {
       :no_time => "the window has no time to count"
     }
   }
+}
+
+// Why two logs can't be combined. This is the first time that one has and the other doesn't.
+pub data DifferentTimes { interval: Interval }
+
+DifferentTimes is Shown {
+  fn text(self) -> Text { "only one of the two logs covers {@interval}" }
 }

@@ -1,8 +1,8 @@
 import ./average { Share, Weight, is_among, spread, weighted_mean }
 import ./exceeded { Percent, are_ends_exceeded, exceeded }
-import ./interval { Interval, TimeProblem, ms_per_hour }
+import ./interval { DifferentTimes, Interval, TimeProblem, all_time, ms_per_hour }
 import ./level { Level }
-import ./magnitude { Magnitude }
+import ./magnitude { Magnitude, power_sum }
 import ./numbers { InvalidNumber, OutOfRange }
 import ./period {
   Period, PeriodProblem, check_cover, cover_once, day_evening_and_night, is_in_some_period,
@@ -293,6 +293,66 @@ fn count_gap(edit counted: List<Stretch>, gap: Interval, gaps: TimeGaps) fails T
     :skipped => {}
     :silent => counted.push(Stretch { interval: gap, magnitude: :silence })
   }
+}
+
+// Combines this source with an unrelated one, a moment at a time. Their times have to count from
+// the same midnight. The result has this log's reference.
+pub fn LevelLog.plus_independent(self, other: LevelLog) -> LevelLog
+    fails DifferentTimes | Incompatible | OutOfRange {
+  @combined(other, (own, theirs) => power_sum([own, theirs]))
+}
+
+// Cuts time wherever an entry of either log starts or ends, and combines their values in each
+// piece.
+fn LevelLog.combined(
+  self,
+  other: LevelLog,
+  combine: pure fn(Magnitude, Magnitude) -> Magnitude fails OutOfRange,
+) -> LevelLog fails DifferentTimes | Incompatible | OutOfRange {
+  offset = other.reference.offset_to(@reference)
+  var stretches = List<Stretch>(), reached = 0
+  loop {
+    (own, own_cut) = @steady_from(reached)
+    (theirs, their_cut) = other.steady_from(reached)
+    piece = all_time.between(reached, min(own_cut, their_cut)) else break
+    reached = piece.end
+    match (own, theirs) {
+      (none, none) => {}
+      (none, _) => fail DifferentTimes { interval: other.extended(piece, own_cut) }
+      (_, none) => fail DifferentTimes { interval: @extended(piece, their_cut) }
+      (some(first), some(second)) => {
+        stretches.push(Stretch {
+          interval: piece,
+          magnitude: combine(first, second.shifted(offset)),
+        })
+      }
+    }
+  }
+
+  LevelLog { reference: @reference, stretches }
+}
+
+// Returns the value at a time, or none in a gap, and the next time that an entry starts or ends. If
+// none does, that's the last time of all.
+fn LevelLog.steady_from(self, time: Int) -> (Magnitude?, Int) {
+  at = @stretches.partition_point(stretch => stretch.interval.end <= time)
+  next = @stretches.get(at) else return (none, all_time.end)
+  if time < next.interval.start {
+    (none, next.interval.start)
+  } else {
+    (next.magnitude, next.interval.end)
+  }
+}
+
+// Extends a piece of an entry through the entries that follow with no gap, but not beyond `limit`.
+fn LevelLog.extended(self, piece: Interval, limit: Int) -> Interval {
+  var whole = piece
+  for stretch in @stretches {
+    if stretch.interval.start > whole.end { break }
+    if stretch.interval.between(whole.end, limit) is some(more) { whole = whole.through(more) }
+  }
+
+  whole
 }
 
 // Returns the time from the first start to the last end, or none if the log is empty.

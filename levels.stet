@@ -43,6 +43,7 @@ pub type AlreadyWeighted = reference.AlreadyWeighted
 pub type BandProblem = band.BandProblem
 pub type NothingToAverage = average.NothingToAverage
 pub type TimeProblem = interval.TimeProblem
+pub type DifferentTimes = interval.DifferentTimes
 pub type PeriodProblem = period.PeriodProblem
 
 // Sound. The sizes are those of ISO 1683, for sound in air.
