@@ -1,4 +1,5 @@
 import ./average { Share, Weight, is_among, spread, weighted_mean }
+import ./background { Margin, default_margin, subtract }
 import ./exceeded { Percent, are_ends_exceeded, exceeded }
 import ./interval { DifferentTimes, Interval, TimeProblem, all_time, ms_per_hour }
 import ./level { Level }
@@ -300,6 +301,15 @@ fn count_gap(edit counted: List<Stretch>, gap: Interval, gaps: TimeGaps) fails T
 pub fn LevelLog.plus_independent(self, other: LevelLog) -> LevelLog
     fails DifferentTimes | Incompatible | OutOfRange {
   @combined(other, (own, theirs) => power_sum([own, theirs]))
+}
+
+// Does what `Level.minus_background` does at each moment, so just some entries may become bounds.
+pub fn LevelLog.minus_background(
+  self,
+  background: LevelLog,
+  margin: Margin = default_margin,
+) -> LevelLog fails DifferentTimes | Incompatible | OutOfRange {
+  @combined(background, (total, noise) => subtract(total, noise, margin))
 }
 
 // Cuts time wherever an entry of either log starts or ends, and combines their values in each

@@ -80,11 +80,48 @@ test "a sum has the first log's reference" {
   expect in_dbm.plus_independent(an_hour_at(Level(1e13, dbw))) fails OutOfRange {}
 }
 
+test "removing a background gives a bound only while it's under the margin" {
+  total = hourly([(8, 10, 65.0), (10, 12, 58.0)])
+  background = hourly([(8, 11, 55.0), (11, 12, 57.0)])
+  source = total.minus_background(background)
+  expect rows(source)
+    == [(hours(8, 10), "64.54"), (hours(10, 11), "54.98"), (hours(11, 12), "at most 58.00")]
+  expect printed(source.equivalent()) == "61.76 to 62.20"
+
+  cautious = total.minus_background(background, margin: 6)
+  expect rows(cautious)
+    == [(hours(8, 10), "64.54"), (hours(10, 11), "at most 58.00"), (hours(11, 12), "at most 58.00")]
+
+  expect printed(cautious.equivalent()) == "61.53 to 62.41"
+}
+
+test "removing a bound leaves both ends" {
+  source = an_hour_at(Level(60.0, dba)).minus_background(an_hour_at(Level.at_most(50.0, dba)))
+  expect rows(source) == [(hours(0, 1), "59.54 to 60.00")]
+}
+
+test "a background is converted to the total's reference" {
+  source = an_hour_at(Level(40.0, dbm)).minus_background(an_hour_at(Level(0.0, dbw)))
+  expect rows(source) == [(hours(0, 1), "39.54 dBm")]
+}
+
+test "a sum can be combined again" {
+  source = street().plus_independent(pump()).minus_background(pump())
+  expect rows(source) == [
+    (hours(8, 9), "60.00"),
+    (hours(9, 10), "60.00"),
+    (hours(10, 11), "at most 59.77"),
+    (hours(11, 12), "55.00"),
+  ]
+}
+
 test "incompatible logs are refused, whatever their times, and even if they're empty" {
   weighted = each(an_hour_at(Level(60.0, dba)), street(), LevelLog([], dba))
   plain = each(an_hour_at(Level(60.0, spl)), LevelLog([], spl))
   expect weighted.plus_independent(plain) fails Incompatible { .. }
   expect plain.plus_independent(weighted) fails Incompatible { .. }
+  expect weighted.minus_background(plain) fails Incompatible { .. }
+  expect plain.minus_background(weighted) fails Incompatible { .. }
 }
 
 test "two empty logs make an empty one" {
@@ -122,4 +159,6 @@ test "time that only one log has is refused, and all of the first such time is n
   expect street().plus_independent(source) fails DifferentTimes { .. }
   expect message_of(() => street().plus_independent(source)) == message
   expect message_of(() => source.plus_independent(street())) == message
+  expect message_of(() => street().minus_background(source)) == message
+  expect message_of(() => source.minus_background(street())) == message
 }
