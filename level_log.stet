@@ -101,8 +101,8 @@ pub fn LevelLog.entries(self) -> List<(Interval, Level)> {
   @stretches.map(stretch => (stretch.interval, @as_level(stretch.magnitude)))
 }
 
-// What to do with time in a window that has no entry. Skipping it takes it to be like the rest, and
-// silence may understate it, so the caller has to ask for either.
+// What to do with time that has no entry, in a window or in one of two logs. Skipping it takes it
+// to be like the rest, and silence may understate it, so the caller has to ask for either.
 pub type TimeGaps = refused | skipped | silent
 
 // Returns the mean by power, with each entry weighted by its time in the window. Here and below,
@@ -296,20 +296,23 @@ fn count_gap(edit counted: List<Stretch>, gap: Interval, gaps: TimeGaps) fails T
   }
 }
 
-// Combines this source with an unrelated one, a moment at a time. Their times have to count from
-// the same midnight. The result has this log's reference.
-pub fn LevelLog.plus_independent(self, other: LevelLog) -> LevelLog
+// Combines this source with an unrelated one, a moment at a time, in this log's reference. Their
+// times have to count from the same midnight. `gaps` says what to do with time that only one of
+// them has, and time that neither has stays a gap.
+pub fn LevelLog.plus_independent(self, other: LevelLog, gaps: TimeGaps = :refused) -> LevelLog
     fails DifferentTimes | Incompatible | OutOfRange {
-  @combined(other, (own, theirs) => power_sum([own, theirs]))
+  @combined(other, gaps, (own, theirs) => power_sum([own, theirs]))
 }
 
 // Does what `Level.minus_background` does at each moment, so just some entries may become bounds.
+// The two logs' times are treated as in `plus_independent`.
 pub fn LevelLog.minus_background(
   self,
   background: LevelLog,
   margin: Margin = default_margin,
+  gaps: TimeGaps = :refused,
 ) -> LevelLog fails DifferentTimes | Incompatible | OutOfRange {
-  @combined(background, (total, noise) => subtract(total, noise, margin))
+  @combined(background, gaps, (total, noise) => subtract(total, noise, margin))
 }
 
 // Cuts time wherever an entry of either log starts or ends, and combines their values in each
@@ -317,6 +320,7 @@ pub fn LevelLog.minus_background(
 fn LevelLog.combined(
   self,
   other: LevelLog,
+  gaps: TimeGaps,
   combine: pure fn(Magnitude, Magnitude) -> Magnitude fails OutOfRange,
 ) -> LevelLog fails DifferentTimes | Incompatible | OutOfRange {
   offset = other.reference.offset_to(@reference)
@@ -326,15 +330,13 @@ fn LevelLog.combined(
     (theirs, their_cut) = other.steady_from(reached)
     piece = all_time.between(reached, min(own_cut, their_cut)) else break
     reached = piece.end
-    match (own, theirs) {
-      (none, none) => {}
-      (none, _) => fail DifferentTimes { interval: other.extended(piece, own_cut) }
-      (_, none) => fail DifferentTimes { interval: @extended(piece, their_cut) }
-      (some(first), some(second)) => {
-        stretches.push(Stretch {
-          interval: piece,
-          magnitude: combine(first, second.shifted(offset)),
-        })
+    match (own, theirs, gaps) {
+      (none, none, _) | (none, _, :skipped) | (_, none, :skipped) => {}
+      (none, _, :refused) => fail DifferentTimes { interval: other.extended(piece, own_cut) }
+      (_, none, :refused) => fail DifferentTimes { interval: @extended(piece, their_cut) }
+      (some(_), some(_), _) | (_, _, :silent) => {
+        magnitude = combine(own else :silence, (theirs else :silence).shifted(offset))
+        stretches.push(Stretch { interval: piece, magnitude })
       }
     }
   }

@@ -1,4 +1,4 @@
-import levels { DifferentTimes, Incompatible, Interval, Level, LevelLog, OutOfRange }
+import levels { DifferentTimes, Incompatible, Interval, Level, LevelLog, OutOfRange, TimeGaps }
 import levels { dba, dbm, dbw, spl }
 import ./helpers { hour, hours, log_of, log_with_gap, message_of, minute }
 
@@ -140,7 +140,7 @@ test "logs can reach from the first millisecond to the last" {
 }
 
 test "a gap that both logs have is still a gap in their sum" {
-  sum = log_with_gap().plus_independent(log_with_gap())
+  sum = log_with_gap().plus_independent(log_with_gap(), gaps: each(TimeGaps.all))
   expect rows(sum) == [(hours(10, 11), "73.01"), (hours(12, 13), "63.01")]
   expect message_of(() => sum.equivalent()) == "the log has no entry from {hours(11, 12)}"
 }
@@ -161,4 +161,32 @@ test "time that only one log has is refused, and all of the first such time is n
   expect message_of(() => source.plus_independent(street())) == message
   expect message_of(() => street().minus_background(source)) == message
   expect message_of(() => source.minus_background(street())) == message
+}
+
+test "time that only one log has can be left out" {
+  other = hourly([(9, 10, 50.0), (11, 13, 50.0)])
+  expect rows(street().plus_independent(other, gaps: :skipped))
+    == [(hours(9, 10), "60.41"), (hours(11, 12), "56.19")]
+  expect rows(street().minus_background(other, gaps: :skipped))
+    == [(hours(9, 10), "59.54"), (hours(11, 12), "53.35")]
+  expect street().plus_independent(hourly([]), gaps: :skipped) == hourly([])
+}
+
+test "or the other log can be taken for silence then" {
+  other = hourly([(9, 11, 50.0), (13, 14, 50.0)])
+  expect rows(street().plus_independent(other, gaps: :silent)) == [
+    (hours(8, 9), "60.00"),
+    (hours(9, 10), "60.41"),
+    (hours(10, 11), "56.19"),
+    (hours(11, 12), "55.00"),
+    (hours(13, 14), "50.00"),
+  ]
+
+  expect rows(street().minus_background(other, gaps: :silent)) == [
+    (hours(8, 9), "60.00"),
+    (hours(9, 10), "59.54"),
+    (hours(10, 11), "53.35"),
+    (hours(11, 12), "55.00"),
+    (hours(13, 14), "silence"),
+  ]
 }
