@@ -1,4 +1,5 @@
-// Runs a month of one-second entries, given out of order, through every answer of a log.
+// Runs a month of one-second entries, given out of order, through every answer of a log, and
+// combines it with other logs.
 import levels { Interval, Level, LevelLog, dba }
 
 const second = 1000
@@ -13,6 +14,17 @@ Wrong is Shown {
 
 fn check(what: Str, found: Level, expected: Str) {
   if "{found}" != "{expected} {dba}" { fail Wrong { what, found: "{found}" } }
+}
+
+fn check_combined(what: Str, combined: LevelLog, equivalent: Str) {
+  size = combined.entries().size
+  if size != count { fail Wrong { what: "the size of {what}", found: "{size}" } }
+  check(what, combined.equivalent(), equivalent)
+}
+
+// Returns a month at 50 dB(A), in entries of some milliseconds each.
+fn steady(duration: Int) -> LevelLog {
+  LevelLog.from_durations(List.filled(count * second / duration, (duration, Level(50.0, dba))), dba)
 }
 
 fn main() {
@@ -33,6 +45,16 @@ fn main() {
   check("the day-evening-night level", log.day_evening_night(), "63.80")
   check("the level exceeded", log.exceeded_for(90), "50.00")
   check("the exposure", log.exposure(), "76.95")
+
+  for duration in [hour, second] {
+    other = steady(duration)
+    check_combined("the sum with entries of {duration} ms", log.plus_independent(other), "58.13")
+    check_combined(
+      "what's left after entries of {duration} ms",
+      log.minus_background(other),
+      "56.53 to 56.99",
+    )
+  }
 
   taken = Clock.monotonic() - started
   if taken > 60s { fail Wrong { what: "the time taken", found: "{taken}" } }
