@@ -301,6 +301,38 @@ fn count_gap(edit counted: List<Stretch>, gap: Interval, gaps: TimeGaps) fails T
 // them has, and time that neither has stays a gap.
 pub fn LevelLog.plus_independent(self, other: LevelLog, gaps: TimeGaps = :refused) -> LevelLog
     fails DifferentTimes | Incompatible | OutOfRange {
+  claim (fails Incompatible) == not @reference.is_compatible(other.reference)
+  claim if gaps is :refused and not @has_same_times(other) { fails }
+  claim if fails DifferentTimes(_) { gaps is :refused and not @has_same_times(other) }
+  claim if fails OutOfRange(_) {
+    any time: Int {
+      @should_combine(other, time, gaps)
+        and not (@level_at(time).plus_independent(other.level_at(time)) succeeds)
+    }
+  }
+
+  claim if succeeds { result.is_laid_out_from(self, other, gaps) }
+  claim if succeeds {
+    every stretch in result.stretches {
+      every time in stretch.interval.start..stretch.interval.end {
+        identical(
+          result.as_level(stretch.magnitude),
+          @level_at(time).plus_independent(other.level_at(time)),
+        )
+      }
+    }
+  }
+
+  // No bound is hidden by a sum, unless the caller skipped its time.
+  claim if succeeds {
+    every time: Int {
+      if (gaps is not :skipped or covers(result.stretches, time))
+          and (@level_at(time).is_upper_bound() or other.level_at(time).is_upper_bound()) {
+        result.level_at(time).is_upper_bound()
+      }
+    }
+  }
+
   @combined(other, gaps, (own, theirs) => power_sum([own, theirs]))
 }
 
@@ -312,6 +344,35 @@ pub fn LevelLog.minus_background(
   margin: Margin = default_margin,
   gaps: TimeGaps = :refused,
 ) -> LevelLog fails DifferentTimes | Incompatible | OutOfRange {
+  claim (fails Incompatible) == not @reference.is_compatible(background.reference)
+  claim if gaps is :refused and not @has_same_times(background) { fails }
+  claim if fails DifferentTimes(_) { gaps is :refused and not @has_same_times(background) }
+  claim if fails OutOfRange(_) {
+    any time: Int {
+      @should_combine(background, time, gaps)
+        and not (@level_at(time).minus_background(background.level_at(time), margin) succeeds)
+    }
+  }
+
+  claim if succeeds { result.is_laid_out_from(self, background, gaps) }
+  claim if succeeds {
+    every stretch in result.stretches {
+      every time in stretch.interval.start..stretch.interval.end {
+        identical(
+          result.as_level(stretch.magnitude),
+          @level_at(time).minus_background(background.level_at(time), margin),
+        )
+      }
+    }
+  }
+
+  // No background, however high, makes a source that was heard pass for silence.
+  claim if succeeds {
+    every stretch in result.stretches {
+      if stretch.magnitude is :silence { @level_at(stretch.interval.start).is_silent() }
+    }
+  }
+
   @combined(background, gaps, (total, noise) => subtract(total, noise, margin))
 }
 
@@ -323,9 +384,56 @@ fn LevelLog.combined(
   gaps: TimeGaps,
   combine: pure fn(Magnitude, Magnitude) -> Magnitude fails OutOfRange,
 ) -> LevelLog fails DifferentTimes | Incompatible | OutOfRange {
+  claim (fails Incompatible) == not @reference.is_compatible(other.reference)
+  claim if gaps is :refused and not @has_same_times(other) { fails }
+  claim if fails DifferentTimes(_) { gaps is :refused and not @has_same_times(other) }
+  claim if fails OutOfRange(_) {
+    any time: Int {
+      @should_combine(other, time, gaps)
+        and not (other.level_at(time).magnitude_in(@reference) returns second
+          and combine(@magnitude_at(time), second) succeeds)
+    }
+  }
+
+  claim if succeeds { result.is_laid_out_from(self, other, gaps) }
+  claim if succeeds {
+    every stretch in result.stretches {
+      every time in stretch.interval.start..stretch.interval.end {
+        other.level_at(time).magnitude_in(@reference) returns second
+          and combine(@magnitude_at(time), second) returns expected
+          and identical(stretch.magnitude, expected)
+      }
+    }
+  }
+
   offset = other.reference.offset_to(@reference)
   var stretches = List<Stretch>(), reached = 0
   loop {
+    // All the time before `reached` is done.
+    decreases all_time.end - reached
+    invariant 0 <= reached <= all_time.end
+    invariant reached == 0
+      or reached == all_time.end
+      or @is_cut_at(reached)
+      or other.is_cut_at(reached)
+    invariant are_apart(stretches) and stretches.all(stretch => stretch.interval.end <= reached)
+    invariant every time: Int {
+      covers(stretches, time) == (time < reached and @should_combine(other, time, gaps))
+    }
+
+    invariant if gaps is :refused {
+      every time in 0..reached { covers(@stretches, time) == covers(other.stretches, time) }
+    }
+
+    invariant stretches.all(stretch => @is_piece(other, stretch.interval))
+    invariant every stretch in stretches {
+      every time in stretch.interval.start..stretch.interval.end {
+        other.level_at(time).magnitude_in(@reference) returns second
+          and combine(@magnitude_at(time), second) returns expected
+          and identical(stretch.magnitude, expected)
+      }
+    }
+
     (own, own_cut) = @steady_from(reached)
     (theirs, their_cut) = other.steady_from(reached)
     piece = all_time.between(reached, min(own_cut, their_cut)) else break
@@ -347,6 +455,14 @@ fn LevelLog.combined(
 // Returns the value at a time, or none in a gap, and the next time that an entry starts or ends. If
 // none does, that's the last time of all.
 fn LevelLog.steady_from(self, time: Int) -> (Magnitude?, Int) {
+  claim result.1 <= all_time.end and if time < all_time.end { time < result.1 }
+  claim @is_cut_at(result.1) or (result.0 is none and result.1 == all_time.end)
+  claim every later in time + 1..result.1 { not @is_cut_at(later) }
+  claim every later in time..result.1 {
+    covers(@stretches, later) == (result.0 is not none)
+      and identical(@magnitude_at(later), result.0 else :silence)
+  }
+
   at = @stretches.partition_point(stretch => stretch.interval.end <= time)
   next = @stretches.get(at) else return (none, all_time.end)
   if time < next.interval.start {
@@ -376,6 +492,22 @@ fn LevelLog.extent(self) -> Interval? {
 
 fn LevelLog.as_level(self, magnitude: Magnitude) -> Level {
   Level.from_magnitude(magnitude, @reference)
+}
+
+// Adding in either order gives the same times. This is only here for its proof, which needs the
+// logs' private fields.
+internal fn add_in_either_order(
+  first: LevelLog,
+  second: LevelLog,
+  gaps: TimeGaps,
+) -> (LevelLog, LevelLog) {
+  claim if succeeds {
+    every one in result.0.stretches {
+      result.1.stretches.any(other => other.interval == one.interval)
+    }
+  }
+
+  (first.plus_independent(second, gaps), second.plus_independent(first, gaps))
 }
 
 // Whether the stretches go from early to late, and no moment is in two of them.
@@ -439,4 +571,45 @@ spec fn LevelLog.is_silent_gap(self, piece: Stretch) -> Bool {
   piece.magnitude is :silence and every entry in @stretches {
     entry.interval.end <= piece.interval.start or piece.interval.end <= entry.interval.start
   }
+}
+
+// Returns the value of the entry that has a time, or silence if none does.
+spec fn LevelLog.magnitude_at(self, time: Int) -> Magnitude {
+  entry = @stretches.first_where(stretch => stretch.interval.holds(time)) else return :silence
+  entry.magnitude
+}
+
+spec fn LevelLog.level_at(self, time: Int) -> Level { @as_level(@magnitude_at(time)) }
+
+spec fn LevelLog.is_cut_at(self, time: Int) -> Bool {
+  any entry in @stretches { entry.interval.start == time or entry.interval.end == time }
+}
+
+spec fn LevelLog.has_same_times(self, other: LevelLog) -> Bool {
+  every time: Int { covers(@stretches, time) == covers(other.stretches, time) }
+}
+
+spec fn LevelLog.should_combine(self, other: LevelLog, time: Int, gaps: TimeGaps) -> Bool {
+  if gaps is :silent {
+    covers(@stretches, time) or covers(other.stretches, time)
+  } else {
+    covers(@stretches, time) and covers(other.stretches, time)
+  }
+}
+
+// Whether an interval runs from one cut in either log to the very next.
+spec fn LevelLog.is_piece(self, other: LevelLog, piece: Interval) -> Bool {
+  (@is_cut_at(piece.start) or other.is_cut_at(piece.start))
+    and (@is_cut_at(piece.end) or other.is_cut_at(piece.end))
+    and every time in piece.start + 1..piece.end {
+      not @is_cut_at(time) and not other.is_cut_at(time)
+    }
+}
+
+spec fn LevelLog.is_laid_out_from(self, first: LevelLog, second: LevelLog, gaps: TimeGaps) -> Bool {
+  identical(@reference, first.reference)
+    and @stretches.all(stretch => first.is_piece(second, stretch.interval))
+    and every time: Int {
+      covers(@stretches, time) == first.should_combine(second, time, gaps)
+    }
 }
