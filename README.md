@@ -75,7 +75,7 @@ Three things can give you a wrong number with no error:
 - **Weight before you merge.** A band gets the weighting of its center, however wide it is. Thirds of 80, 60 and 60 dB from 25 to 40 Hz make 35.85 dB(A) if they're weighted first, and 40.65 if they're merged first.
 - **Use standard bands for octaves** and their fractions, from `Band.standard` or `Band.series`. A band of your own is weighted at its plain middle, so `Band(22.4, 45.0)` comes out 1.4 dB(A) above the standard 31.5 Hz octave.
 
-A **LevelLog** has a steady level for each **Interval**, which runs from its start until just before its end. Times are whole milliseconds, from 0 to 10^13, after a midnight that you pick. Here are a worker's day and a site's log:
+A **LevelLog** has a steady level for each **Interval**, which runs from its start until just before its end. Times are whole milliseconds, from 0 to 10^13, after a midnight that you pick. Here are a worker's day, a site's log, and what a new pump would do to the site:
 
 ```stet
 import acoustics/levels { Interval, Level, LevelLog, dba }
@@ -106,6 +106,21 @@ fn main() {
   Console.print("{site.day_evening_night(gaps: :skipped)}")  // 59.59 dB SPL, A-weighted
   Console.print("{site.exceeded_for(90, gaps: :skipped)}")  // 48.00 dB SPL, A-weighted
   Console.print("{site.equivalent(Interval(18 * hour, 20 * hour))}")  // 56.75 dB SPL, A-weighted
+
+  // The pump would slow down at 21:00.
+  running = [
+    (Interval(7 * hour, 21 * hour), Level(55.0, dba)),
+    (Interval(21 * hour, 31 * hour), Level(45.0, dba)),
+  ]
+
+  pump = LevelLog(running, dba)
+  _ = site.plus_independent(pump) catch e {
+    Console.print("{e}")  // only one of the two logs covers 43200000 to 46800000 ms
+  }
+
+  with_pump = site.plus_independent(pump, gaps: :skipped)
+  Console.print("{with_pump.day_evening_night(gaps: :skipped)}")  // 61.02 dB SPL, A-weighted
+  Console.print("{with_pump.exceeded_for(90, gaps: :skipped)}")  // 49.76 dB SPL, A-weighted
 }
 ```
 
@@ -113,18 +128,24 @@ fn main() {
 |-|-|
 | Make one | `LevelLog(entries, reference)`, in any order but with no overlaps, or `LevelLog.from_durations(entries, reference)`, end to end from 0 |
 | Read it | `entries()`, in order of time |
+| Add an unrelated source's log | `plus_independent(other)` |
+| Remove a log of background noise | `minus_background(background, margin: 3)` |
 | Get the mean by power over time | `equivalent()` |
 | Spread the same energy over 8 hours | `exposure()`, or over another time `exposure(duration: milliseconds)` |
 | Get the day-evening-night level | `day_evening_night()`, or with your own periods `day_evening_night(periods: [Period(7, 22), Period(22, 7, 10)])` |
 | Find the level exceeded for some of the time | `exceeded_for(percent)`, the lowest level such that at most that percent of the time is higher. Nothing is interpolated |
 
-Each of those four answers takes a `window`, which by default runs from the first start to the last end. An entry counts for just its part inside. Time in the window that has no entry is refused, unless you pass `gaps: :skipped` to leave it out, or `gaps: :silent` to count it as silence. A window with no time to count is refused. If an entry that counts is a bound, so is the answer, unless its upper end is silence.
+Each of the last four is an answer, and takes a `window`, which by default runs from the first start to the last end. An entry counts for just its part inside. Time in the window that has no entry is refused, unless you pass `gaps: :skipped` to leave it out, or `gaps: :silent` to count it as silence. A window with no time to count is refused. If an entry that counts is a bound, so is the answer, unless its upper end is silence.
 
 The day is 07:00 to 19:00. The evening runs to 23:00 with a penalty of 5 dB, and the night to 07:00 with 10 dB. Their equivalent levels are weighted by their 12, 4 and 8 hours, however much of each was measured, and a period with no time to count is refused. Your own periods have to cover the 24 hours exactly once.
 
+Adding or removing a log works a moment at a time, by the rules for two levels, so just some entries may become bounds. The result is a log like any other, in the first one's reference, and is cut wherever an entry of either starts or ends. **Both logs' times have to count from the same midnight,** which can't be checked.
+
+Time that neither log has stays a gap. Time that only one has is refused with `DifferentTimes`, unless you pass `gaps: :skipped` to leave it out of the result, or `gaps: :silent` to take the other log for silence then. That goes for whichever log lacks the time, so above it would make the site silent while its meter was off. If only your source is off at times, give it entries of `Level.silence`.
+
 **Clock changes aren't known.** Every day has 24 hours, so after the clocks go forward or back, the periods are an hour off the local time, and there's no error. Start a new log at the change, with its times counted by the new clock.
 
-A call that can't give a true answer fails, with `Incompatible`, `NoNumber`, `AlreadyWeighted`, `BandProblem`, `NothingToAverage`, `TimeProblem`, `PeriodProblem`, `InvalidNumber` or `OutOfRange`. `across_impedance` fails with `Incompatible` for any two references that no impedance converts, even dBm and dBW, which `relative_to` does. NOTES.md has the finer rules, including how each call works out a bound's ends.
+A call that can't give a true answer fails, with `Incompatible`, `NoNumber`, `AlreadyWeighted`, `BandProblem`, `NothingToAverage`, `TimeProblem`, `DifferentTimes`, `PeriodProblem`, `InvalidNumber` or `OutOfRange`. `across_impedance` fails with `Incompatible` for any two references that no impedance converts, even dBm and dBW, which `relative_to` does. NOTES.md has the finer rules, including how each call works out a bound's ends.
 
 ## What's proved
 Unless a line says when a call succeeds, it's about the calls that do. Where levels are in references of different sizes, the proofs start from the converted numbers, and converting is only tested.
@@ -175,12 +196,19 @@ Unless a line says when a call succeeds, it's about the calls that do. Where lev
 - Periods are accepted exactly when each hour of the day is in just one of them. An interval's time in a period is just its milliseconds that fall in the period's hours, over any number of days.
 - Each end of the level exceeded is the lowest of those ends in the counted time such that at most the given percent of that time is higher. Which of two ends is the higher is only tested.
 
+**Adding and removing logs**
+- Each entry of the result has just the level that the same call gives for the two logs' levels, at every moment of the entry, with both ends of a bound and the same margin. The result is in the first log's reference.
+- The result has just the moments that both logs have, or with `gaps: :silent` those that either has. Each entry runs from one start or end in either log to the very next. Adding in either order gives the same times.
+- The calls fail only if the references are incompatible, or the call on levels would fail at one of those moments, or some moment is in just one log and you didn't say what to do with it. Each of those always makes them fail. Which time a refusal names is only tested.
+- A sum is a bound at each of its moments where either log is. Removing a background never leaves silence where the total wasn't silent.
+
 ## What's only tested
 Every number that comes from a logarithm is only tested: sums, means, equivalent levels, exposures, day-evening-night levels, background corrections, the size of each end of a bound, changes of reference, conversions to and from linear values and ratios, band edges, and the weighting curves. The tests compare them with plain textbook formulas on generated inputs, and the A and C weightings with the standard's formulas and published tables. These are only tested too:
 - Whatever values the bounded inputs really have, the true result lies between the two ends, apart from rounding. The tests draw chains of gains, sums and backgrounds, and logs with each of their answers.
 - Reordering a log's entries, or cutting them into pieces, changes no answer.
 - Each band of a mean of spectra is the mean of that band's levels.
-- A month of one-second entries takes seconds. test/month.stet runs one.
+- Adding two logs in either order gives the same physical quantities, apart from rounding.
+- A month of one-second entries takes seconds, and so does adding or removing another. test/month.stet runs one.
 - Which lower end a sum with phases has, and when that's silence.
 - What a refusal's message says.
 - A quantity is never above itself, when it's reached in different ways and references.

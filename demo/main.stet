@@ -57,6 +57,15 @@ fn site_log() {
   Console.print("A site's day-evening-night level, with the meter off for an hour")
   _ = site.day_evening_night() catch e { Console.print("  as it is:       {e}") }
   Console.print("  gap skipped:    {site.day_evening_night(gaps: :skipped)}")
+
+  // The pump's log covers the hour that the site's doesn't, so that's left out of the sum too.
+  running = [
+    (Interval(7 * hour, 21 * hour), Level(55.0, dba)),
+    (Interval(21 * hour, 31 * hour), Level(45.0, dba)),
+  ]
+
+  with_pump = site.plus_independent(LevelLog(running, dba), gaps: :skipped)
+  Console.print("  with a pump:    {with_pump.day_evening_night(gaps: :skipped)}")
 }
 
 fn main() {

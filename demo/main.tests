@@ -25,5 +25,6 @@ test "the demo prints its tour" {
     A site's day-evening-night level, with the meter off for an hour
       as it is:       the log has no entry from 43200000 to 46800000 ms
       gap skipped:    59.59 dB SPL, A-weighted
+      with a pump:    61.02 dB SPL, A-weighted
     """
 }
