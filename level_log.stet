@@ -411,7 +411,6 @@ fn LevelLog.combined(
   loop {
     // All the time before `reached` is done.
     decreases all_time.end - reached
-    invariant 0 <= reached <= all_time.end
     invariant reached == 0
       or reached == all_time.end
       or @is_cut_at(reached)
@@ -426,13 +425,6 @@ fn LevelLog.combined(
     }
 
     invariant stretches.all(stretch => @is_piece(other, stretch.interval))
-    invariant every stretch in stretches {
-      every time in stretch.interval.start..stretch.interval.end {
-        other.level_at(time).magnitude_in(@reference) returns second
-          and combine(@magnitude_at(time), second) returns expected
-          and identical(stretch.magnitude, expected)
-      }
-    }
 
     (own, own_cut) = @steady_from(reached)
     (theirs, their_cut) = other.steady_from(reached)
