@@ -148,7 +148,10 @@ Time that neither log has stays a gap. Time that only one has is refused with `D
 A call that can't give a true answer fails, with `Incompatible`, `NoNumber`, `AlreadyWeighted`, `BandProblem`, `NothingToAverage`, `TimeProblem`, `DifferentTimes`, `PeriodProblem`, `InvalidNumber` or `OutOfRange`. `across_impedance` fails with `Incompatible` for any two references that no impedance converts, even dBm and dBW, which `relative_to` does. NOTES.md has the finer rules, including how each call works out a bound's ends.
 
 ## What's proved
-Unless a line says when a call succeeds, it's about the calls that do. Where levels are in references of different sizes, the proofs start from the converted numbers, and converting is only tested.
+Each line is about calls that succeed, unless it says when a call succeeds or fails. These are only tested, wherever a line relies on them:
+- **Converting** between references of different sizes, such as dBm and dBW. The proofs start from the converted numbers.
+- **The defaults:** that gaps are refused, the margin of 3 dB, the 8 hours of an exposure, and the hours and penalties of day, evening and night.
+- That a `Reference`, a `Band` or a `Period` holds the values that you made it from.
 
 **Gains and references**
 - Gains add and cancel exactly. A gain moves a level, or each end of a bound, by just its own number, the opposite gain gives back the very same level, and two gains in turn equal their sum.
@@ -157,23 +160,23 @@ Unless a line says when a call succeeds, it's about the calls that do. Where lev
 - A new reference or an impedance does to each end of a bound just what it would do to a known level.
 
 **Backgrounds**
-- Removing a known background that's under the margin from a known level always succeeds, and gives the total as an upper bound, with silence as its lower end.
-- Removing one that's clear of the margin gives a known level, or else fails with `OutOfRange`. It doesn't fail for a total within 9 × 10^12 dB of its reference, provided that the correction is between -27 and 0 dB. That the correction always is, and its value, are only tested.
+- If a known total is less than the margin above a known background, removing that always succeeds. It gives the total as an upper bound, with silence as its lower end.
+- If it's at least the margin above, removing the background gives a known level, or else fails with `OutOfRange`. How much it takes off is only tested. If that's from 0 to 27 dB, as the tests find, the call can't fail for a total within 9 × 10^12 dB of its reference.
 - If the total or the background is a bound, the result has the total's upper end. Its lower end is the one that you'd get from the total at its lower end and the background at its upper end.
 
 **Comparisons**
 - One known level is above another exactly when the gap between them is more than a billionth of a decibel.
-- A comparison with a bound answers exactly when it comes out the same for this level's lower end against the other's upper end, and for its upper end against the other's lower end. It gives that answer.
+- A comparison with a bound answers exactly when its two extreme cases agree, and gives their answer. Those are this level at its lowest against the other at its highest, and the reverse.
 
-**Gaps and rounding, for numbers that you give within 1,000 dB of one reference.** Other levels are only tested for these.
+**Precision and rounding, for numbers that you give within 1,000 dB of one reference.** Other levels are only tested for these.
 - `decibels()` and `reading()` give back the number that a level or a bound was made from, give or take a trillionth of a decibel. `lower_end()` gives a bound's lower end within two trillionths.
-- The gap that decides a comparison, or a background with a margin of up to 1,000 dB, is the difference of your two numbers, give or take 1% of a billionth of a decibel.
-- An answer about an upper bound and a known level is true of every such number under the bound, give or take 2% of that billionth. So is an answer about two bounds, of all such numbers between their ends.
-- An upper bound is rounded to the lowest hundredth that it isn't over by more than a billionth, and a lower end to the highest that it isn't under by more than that, give or take 1% of it. Printing them is only tested.
+- A comparison goes by the difference of your two numbers, give or take 1% of a billionth of a decibel. So does the test of a background against a margin of up to 1,000 dB.
+- If a comparison with a bound answers, the answer is true whichever of those numbers each bound really is, give or take 2% of that billionth.
+- A bound's upper end is rounded up to a hundredth and its lower end down, unless it's within a billionth of one, give or take 1% of that billionth. Printing the rounded ends is only tested.
 
 **Bounds, silence and sums**
-- A gain, a new reference, a sum, a weighting, a merge or a total that starts with an upper bound ends with one. So does removing a background from anything but silence. An upper bound is never read by `decibels()` or `linear()`, and `reading()` always marks it.
-- `lower_end()` gives a known level's own number, and minus infinity for silence or `Level.at_most`. It's never over a bound's upper end.
+- For levels and spectra, a gain, a new reference, a sum, a weighting, a merge or a total that starts with an upper bound ends with one. So does removing a background from anything but silence. An upper bound is never read by `decibels()` or `linear()`, and `reading()` always marks it.
+- `lower_end()` gives a known level's own number, and minus infinity for silence or `Level.at_most`.
 - The lower end of an independent sum is silence exactly when the lower ends of all its sources are. Its size is only tested.
 - A silent level stays silent under any gain. An independent sum of levels is silent exactly when all of them are. Removing a compatible silence from a level always succeeds, and changes nothing.
 - `plus_independent` and `plus_coherent` give the same level as `independent_sum` and `coherent_sum` of their two sources.
@@ -182,25 +185,26 @@ Unless a line says when a call succeeds, it's about the calls that do. Where lev
 - A spectrum's bands never overlap. Making one keeps each band with its own level, and `rows` and `level_at` give that level back. `cropped` keeps just the bands that reach into the range, unchanged.
 - `apply`, `relative_to`, `plus_independent` and `minus_background` give each band just what that call gives its level, with the same margin. They fail only if it would, or the references are incompatible, or the bands differ.
 - A total is the independent sum of all the bands, each counted once. A merge puts each band inside one of the wider ones, and gives each of those the independent sum of just the bands inside it.
-- Unless you pass `gaps: :silent`, a merge of any width succeeds only if every frequency in the wider bands has a level. A band is only called incomplete if it has such a gap, and `merged_into` only says that a band doesn't fit if it doesn't. That `merged` picks the right standard bands is only tested.
+- Unless you pass `gaps: :silent`, every frequency in a merged band had a level before the merge. But `merged` leaves out a wider band that has no levels at all, with no error. That it picks the right standard bands is only tested.
+- A merge only calls a band incomplete if part of it has no level, and `merged_into` only says that a band doesn't fit if it doesn't.
 - The center of a band of your own is inside it.
 - A and C give each band the curve's gain at its center, once. A weighted spectrum can't be weighted again, and it stays weighted through a gain, a new reference, a sum, a background, a crop, a merge and a total. Your own curve or filter is only tested.
 
 **Means and logs**
-- A mean of levels is in the first one's reference. It's silent exactly when all of them are, and a bound exactly when any is. A mean of spectra has the first one's reference and bands, and a band is a bound exactly when it is in any of them. No inputs, incompatible ones and different bands are refused, and those failures are never given wrongly.
+- A mean of levels is in the first one's reference. It's silent exactly when all of them are, and a bound exactly when any is. A mean of spectra has the first one's reference and bands, and a band is a bound exactly when it is in any of them. A mean of nothing, of incompatible references or of different bands is refused, and no other mean is refused for those reasons.
 - An interval is accepted exactly when its end is after its start, and both are from 0 to 10^13.
 - A log's entries never overlap, and it's only refused for an overlap if two of them have one. Making one keeps each interval with its own level, durations are laid end to end from 0, and `entries` gives them back in order of time.
-- The time that's picked out for an answer has each measured moment of the window once, at its entry's level. It has the window's other moments only if you pass `gaps: :silent`, and then as silence. What the equivalent level, the exposure and the day-evening-night level work out from that time is only tested.
-- Unless you choose otherwise, all four answers are refused if any moment of the window has no entry. The gap that's named is all of the first one in the window.
+- Every answer starts by picking out the time that counts. That has each measured moment of the window once, at its entry's level. It has the unmeasured moments only if you pass `gaps: :silent`, and then as silence. That the equivalent level, the exposure and the day-evening-night level average this time rightly is only tested.
+- Unless you choose otherwise, all four answers are refused if any moment of the window has no entry. The refusal names the window's first gap. The default window runs from the first start to the last end, so pass your own to catch a meter that started late or stopped early.
 - Each answer is in the log's reference. It's a bound exactly when an entry that reaches into the window is, except that the level exceeded may be silence instead.
-- Periods are accepted exactly when each hour of the day is in just one of them. An interval's time in a period is just its milliseconds that fall in the period's hours, over any number of days.
-- Each end of the level exceeded is the lowest of those ends in the counted time such that at most the given percent of that time is higher. Which of two ends is the higher is only tested.
+- A day-evening-night level is refused unless each hour of the day is in just one period. An entry's time in a period is just its milliseconds that fall in the period's hours, over any number of days.
+- The level exceeded is the lowest level that counts such that at most the given percent of the time is higher. With bounds, that holds for the upper ends and for the lower ends separately. Telling which of two levels is higher is only tested here.
 
-**Adding and removing logs**
+**Adding and removing logs.** With `gaps: :silent`, these lines take a log to be silent wherever only the other has an entry, even if it's the total.
 - Each entry of the result has just the level that the same call gives for the two logs' levels, at every moment of the entry, with both ends of a bound and the same margin. The result is in the first log's reference.
 - The result has just the moments that both logs have, or with `gaps: :silent` those that either has. Each entry runs from one start or end in either log to the very next. Adding in either order gives the same times.
-- The calls fail only if the references are incompatible, or the call on levels would fail at one of those moments, or some moment is in just one log and you didn't say what to do with it. Each of those always makes them fail. Which time a refusal names is only tested.
-- A sum is a bound at each of its moments where either log is. Removing a background never leaves silence where the total wasn't silent.
+- The calls fail in exactly three cases: the references are incompatible, the call on levels would fail at one of the result's moments, or some moment is in just one log and you didn't say what to do with it. Which time a refusal names is only tested.
+- A sum is a bound wherever either log is, except in time that you skipped. Removing a background never leaves silence where the total was measured and wasn't silent.
 
 ## What's only tested
 Every number that comes from a logarithm is only tested: sums, means, equivalent levels, exposures, day-evening-night levels, background corrections, the size of each end of a bound, changes of reference, conversions to and from linear values and ratios, band edges, and the weighting curves. The tests compare them with plain textbook formulas on generated inputs, and the A and C weightings with the standard's formulas and published tables. These are only tested too:
@@ -221,6 +225,6 @@ Every number that comes from a logarithm is only tested: sums, means, equivalent
 The compiler refuses a level that's used as a gain, an operator on levels, and a change to a level's reference from outside. test/misuse.sh checks that it still does, and `stet test --scripts` runs that.
 
 ## What's checked at run time
-Each end of a mean or an equivalent level is checked on every call against the highest and the lowest of the ends that count in it, and is put back to that one if rounding took it past. It's proved that this keeps it between them.
+Each end of a mean or an equivalent level is checked on every call against the highest and the lowest of the ends that count in it, and is put back to that one if rounding took it past. It's proved that this keeps it between them. In the same way, `lower_end()` is checked against a bound's upper end, so it's never over it.
 
 Two internal assumptions are checked on every call, and would panic: that waves in phase don't cancel, and that a band's number is small. Adding or multiplying gains panics beyond about 9 × 10^16 dB, as any integer overflow does. Passing a margin that isn't above 0 panics too, so check one from outside with `Margin.of`.
