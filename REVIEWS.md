@@ -29,3 +29,24 @@ These follow the rules as they're written, but each could hurt a user, and gives
 5. **`from_durations` starts at midnight.** 12 hours at 60, 4 at 55 and 8 at 50, meant as day, evening and night, give 65.16 and not 60.00.
 6. **Missing bands can pass for silence.** A spectrum cropped to a range where it has no bands totals silence. `merged(:octave)` refuses an octave that lacks one third, but not one that lacks all three.
 7. **References go by unit alone.** 90 dB of sound power plus 0 dBm is 93.01 dB SWL, and a flat curve that's named "A" combines with dB(A).
+
+## 2027-01-07, a second review, at 2ddf442
+I found no new bug. The code hasn't changed since the review above, so its bug is still open.
+
+### What I tried
+I kept to what that review doesn't list, mostly from a separate program that adds the package.
+- **JavaScript and Wasm.** All 238 tests pass as each, and my edge cases print the same as natively. Bands that are made in a `const` equal those made at run time. Adding to a month's log takes 14 s in JavaScript, and no other call that I timed there took over 4 s.
+- **Getting round the types.** Some 25 misuses that test/misuse.sh doesn't have, such as editing a spectrum's bands in place, calling a private module or passing money as a gain. None compiled.
+- **Every standard band** of each width from 10^-300 to 10^300 Hz, 92,005 in all. Each is found again by its name, its center and the first and last frequency in it.
+- **Long chains.** 2,000 sums of 20 logs, in three references, with ties, silence and bounds. Reordering them, or moving them by whole days to today's Unix times, changed no answer. Adding a log and removing it again always gave the source back, or a bound that held it. Ten million trips from dBu through dBV and dBm and back moved a level by 2 × 10^-8 dB.
+- **Other large jobs.** A year of one-second entries takes up to 11 s a call, and 7.5 GB at the peak. A day of one-second spectra in thirds of an octave is weighted, merged, added or averaged in about half a second. A month's level exceeded for all 101 percents takes 33 s, and its level for the hour from each minute takes 6 s.
+
+### For the owner to decide
+These go on from the list above. They follow the rules as they're written, and the first three give a misleading number with no error.
+
+8. **Chaining `plus_coherent` loses the phase.** Three sources of 60 dB at 0°, 120° and 240° cancel, and `coherent_sum` says so. But `a.plus_coherent(b, 120.0).plus_coherent(c, 240.0)` gives 60.00, since the last angle counts from the first sum, whose phase the caller is never told. With 180° in place of 240°, the chain gives silence, where the three make 60.00. README.md lists the two calls side by side, with no warning.
+9. **Cropping at a band's rounded edges takes in its neighbor.** Take octaves of 60, 60 and 80 dB at 63, 125 and 250 Hz. `cropped(90.0, 180.0)`, meant as the 125 Hz octave, totals 80.04 and not 60.00, since the next octave starts at 177.8 Hz. `cropped(112.0, 141.0)` on thirds keeps the 100 Hz band as well as the 125 Hz one.
+10. **A spectrum of densities is totaled as if it held powers.** With a reference in "W/Hz", two 1 kHz bands of -100 dBm/Hz merge to "-96.99 dBm/Hz". Their density is still -100, and their power is -66.99 dBm. README.md doesn't say that a band's level has to be for the whole band.
+11. **Adding many short logs in a loop takes minutes.** Take a month of 6,000 passing trains, each a log of 60 one-second entries. `all = all.plus_independent(pass, gaps: :silent)` took 163 s, and adding them in pairs, and then pairs of those, took 0.7 s for the same 61.81. Unlike the bug above, each call's time is in proportion to its result, so I don't count it as one. But logs have no call like `Level.independent_sum`, so the loop is what a user would write.
+12. **A bound with a lower end can't be saved and read back.** A level can't go into JSON, and no call makes one from two ends. "100.00 to 100.01", rebuilt from `reading()`, is "at most 100.01", which can no longer be compared with a limit of 85.
+13. **A refusal can name the same reference twice.** Converting from `Reference(:power, 1.0, "mW", symbol: "dBm")` to `dbm` is refused, as README.md leads you to expect, but the message is "a level in dBm can't be used as one in dBm".
