@@ -88,3 +88,37 @@ test "a period starts on its hour, to the millisecond" {
   expect log.day_evening_night(Interval(7 * hour - 1, 23 * hour)) succeeds
   expect log.day_evening_night(Interval(19 * hour, 31 * hour)) fails :no_time_in(_)
 }
+
+fn until_midnight() -> LevelLog { log_by_hour([(7, 19, 60.0), (19, 23, 55.0), (23, 24, 40.0)]) }
+
+const too_short = "the window is shorter than a day"
+
+test "one hour doesn't stand for a whole night, unless the caller skips gaps" {
+  log = until_midnight()
+  expect message_of(() => log.day_evening_night()) == too_short
+  expect message_of(() => log.day_evening_night(gaps: :silent)) == too_short
+  expect "{log.day_evening_night(gaps: :skipped)}" == "58.45 {dba}"
+  expect "{log.equivalent()}" == "58.93 {dba}"
+}
+
+test "the caller's own periods need a whole day too" {
+  log = until_midnight()
+  periods = [Period(7, 22), Period(22, 7, 10)]
+  expect message_of(() => log.day_evening_night(periods: periods)) == too_short
+  expect "{log.day_evening_night(gaps: :skipped, periods: periods)}" == "60.61 {dba}"
+}
+
+test "a gap is named whether or not the window has a whole day" {
+  log = until_midnight()
+  expect log.day_evening_night(hours(7, 31)) fails :gap(gap) and gap == hours(24, 31)
+  expect log.day_evening_night(hours(7, 30)) fails :gap(shorter) and shorter == hours(24, 30)
+  expect "{log.day_evening_night(hours(7, 31), :silent)}" == "58.27 {dba}"
+}
+
+test "a window of 24 hours is enough, and a millisecond less isn't" {
+  log = log_by_hour([(0, 48, 60.0)])
+  short = Interval(7 * hour, 31 * hour - 1)
+  expect "{log.day_evening_night(hours(7, 31))}" == "66.40 {dba}"
+  expect message_of(() => log.day_evening_night(short)) == too_short
+  expect "{log.day_evening_night(short, :skipped)}" == "66.40 {dba}"
+}
