@@ -155,6 +155,9 @@ pub fn LevelLog.day_evening_night(
 
   claim if succeeds { cover_once(periods) }
 
+  // Unless the caller skips gaps, no time of day is missing from the answer.
+  claim if succeeds and gaps is not :skipped { @counts_whole_day(window, gaps) }
+
   check_cover(periods)
   counted = @counted(window, gaps)
   prove every stretch in counted {
@@ -534,6 +537,13 @@ spec fn LevelLog.has_bound_in(self, chosen: Interval?) -> Bool {
 
 spec fn LevelLog.should_count(self, time: Int, window: Interval?, gaps: TimeGaps) -> Bool {
   @is_in_window(time, window) and (gaps is :silent or covers(@stretches, time))
+}
+
+// Whether every moment of some 24 hours in a row counts.
+spec fn LevelLog.counts_whole_day(self, window: Interval?, gaps: TimeGaps) -> Bool {
+  any start: Int {
+    every time in start..start + 86_400_000 { @should_count(time, window, gaps) }
+  }
 }
 
 spec fn LevelLog.is_unmeasured(self, time: Int, window: Interval?) -> Bool {

@@ -82,7 +82,7 @@ fn Case.ask(self, entries: [(Interval, Level)]) -> Level? {
 
 data Counted { hour_of_day: Int, level: Level }
 
-// Returns each slot that counts, or none if a gap is refused.
+// Returns each slot that counts, or none if a gap or the window is refused.
 fn Case.counted(self) -> List<Counted>? {
   slots = @runs.flat_map(run => List.filled(run.slots, run.heard))
   (first, end) = @window_slots()
@@ -90,6 +90,9 @@ fn Case.counted(self) -> List<Counted>? {
       try slots.find_where(heard => heard != :nothing_logged),
       1 + try slots.find_last_where(heard => heard != :nothing_logged),
     )
+
+  needs_day = @question is :day_evening_night | :two_periods(_, _, _) and @gaps is not :skipped
+  if needs_day and (end - first) * slot < 24 * hour { return none }
 
   var counted = List<Counted>()
   for at in first..end {
