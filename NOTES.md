@@ -20,6 +20,7 @@
 14. A mean or an equivalent level is never above the highest level that counts in it, nor below the lowest.
 15. When a log is added to another or removed from it, each entry of the result has just the level that the same call gives for their two levels at that time, with both of its ends if it's a bound.
 16. Adding two logs in either order gives the same times and the same physical quantities.
+17. A day-evening-night level never rests on a day that was only partly measured, unless the caller chose that.
 
 ## The ends of a bound
 A known level or silence is both of its own ends.
@@ -34,6 +35,7 @@ A known level or silence is both of its own ends.
 - An interval that's refused, two that overlap and a gap are named in milliseconds. A gap is named by just its part inside the window.
 - A window may reach beyond the entries, and that time is a gap like any other. A log may be empty, and then a window that you give is all one gap.
 - A gap that's taken for silence is counted time. So it gives a period time to count, and silence can be the level that's exceeded.
+- A day-evening-night level is only refused as shorter than a day if nothing else refuses it. A window of 24 hours or more needn't start at any one hour, or be whole days.
 - A period's hours are from 0 to 24, and both of those are midnight. One that ends at the hour when it starts lasts the whole day.
 - For the level exceeded, a level is higher than another however small the gap, down to about 10^-18 dB. Going by a billionth instead would move no answer by more than that billionth.
 - Two logs that are combined are cut wherever an entry of either starts or ends, and nowhere else. Neighbors at the same level aren't joined.

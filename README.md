@@ -137,7 +137,7 @@ fn main() {
 
 Each of the last four is an answer, and takes a `window`, which by default runs from the first start to the last end. An entry counts for just its part inside. Time in the window that has no entry is refused, unless you pass `gaps: :skipped` to leave it out, or `gaps: :silent` to count it as silence. A window with no time to count is refused. If an entry that counts is a bound, so is the answer, unless its upper end is silence.
 
-The day is 07:00 to 19:00. The evening runs to 23:00 with a penalty of 5 dB, and the night to 07:00 with 10 dB. Their equivalent levels are weighted by their 12, 4 and 8 hours, however much of each was measured, and a period with no time to count is refused. Your own periods have to cover the 24 hours exactly once.
+The day is 07:00 to 19:00. The evening runs to 23:00 with a penalty of 5 dB, and the night to 07:00 with 10 dB. Their equivalent levels are weighted by their 12, 4 and 8 hours, however much of each was measured, and a period with no time to count is refused. Your own periods have to cover the 24 hours exactly once. With any periods, a window that's shorter than a day is refused unless you pass `gaps: :skipped`, and that goes for the default window too.
 
 Adding or removing a log works a moment at a time, by the rules for two levels, so just some entries may become bounds. The result is a log like any other, in the first one's reference, and is cut wherever an entry of either starts or ends. **Both logs' times have to count from the same midnight,** which can't be checked.
 
@@ -198,6 +198,7 @@ Each line is about calls that succeed, unless it says when a call succeeds or fa
 - Unless you choose otherwise, all four answers are refused if any moment of the window has no entry. The refusal names the window's first gap. The default window runs from the first start to the last end, so pass your own to catch a meter that started late or stopped early.
 - Each answer is in the log's reference. It's a bound exactly when an entry that reaches into the window is, except that the level exceeded may be silence instead.
 - A day-evening-night level is refused unless each hour of the day is in just one period. An entry's time in a period is just its milliseconds that fall in the period's hours, over any number of days.
+- Unless you skip gaps, a day-evening-night level counts every moment of some 24 hours in a row, and by default all of those were measured. It's only refused as shorter than a day if you didn't skip gaps and there are no such 24 hours. Which refusal you get when several apply is only tested.
 - The level exceeded is the lowest level that counts such that at most the given percent of the time is higher. With bounds, that holds for the upper ends and for the lower ends separately. Telling which of two levels is higher is only tested here.
 
 **Adding and removing logs.** With `gaps: :silent`, these lines take a log to be silent wherever only the other has an entry, even if it's the total.

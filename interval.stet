@@ -3,6 +3,7 @@
 import ./numbers { InvalidNumber }
 
 pub const ms_per_hour = 3_600_000
+pub const ms_per_day = 24 * ms_per_hour
 
 // This is a little over 300 years.
 pub const last_time = 10_000_000_000_000
@@ -55,6 +56,8 @@ pub type TimeProblem =
   | gap(Interval)
   // All of the window was skipped, or the log is empty and no window was given.
   | no_time
+  // A day-evening-night level needs a window of 24 hours, unless gaps are skipped.
+  | shorter_than_a_day
 
 TimeProblem is Shown {
   fn text(self) -> Text {
@@ -63,6 +66,7 @@ TimeProblem is Shown {
       :overlap(earlier, later) => "the entries from {earlier} and from {later} overlap"
       :gap(gap) => "the log has no entry from {gap}"
       :no_time => "the window has no time to count"
+      :shorter_than_a_day => "the window is shorter than a day"
     }
   }
 }

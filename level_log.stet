@@ -1,7 +1,7 @@
 import ./average { Share, Weight, is_among, spread, weighted_mean }
 import ./background { Margin, default_margin, subtract }
 import ./exceeded { Percent, are_ends_exceeded, exceeded }
-import ./interval { DifferentTimes, Interval, TimeProblem, all_time, ms_per_hour }
+import ./interval { DifferentTimes, Interval, TimeProblem, all_time, ms_per_day, ms_per_hour }
 import ./level { Level }
 import ./magnitude { Magnitude, power_sum }
 import ./numbers { InvalidNumber, OutOfRange }
@@ -141,7 +141,8 @@ pub fn LevelLog.exposure(
 }
 
 // Takes each period's equivalent level with its gain, and averages those by the periods' hours,
-// however much of each was measured. The periods have to cover the 24 hours exactly once.
+// however much of each was measured. The periods have to cover the 24 hours exactly once, and the
+// window has to be at least that long unless gaps are skipped.
 pub fn LevelLog.day_evening_night(
   self,
   window: Interval? = none,
@@ -157,6 +158,9 @@ pub fn LevelLog.day_evening_night(
 
   // Unless the caller skips gaps, no time of day is missing from the answer.
   claim if succeeds and gaps is not :skipped { @counts_whole_day(window, gaps) }
+  claim if fails TimeProblem.shorter_than_a_day {
+    gaps is not :skipped and not @counts_whole_day(window, gaps)
+  }
 
   check_cover(periods)
   counted = @counted(window, gaps)
@@ -166,7 +170,19 @@ pub fn LevelLog.day_evening_night(
     is_in_some_period(stretch.interval, periods)
   }
 
-  @as_level(weighted_mean(periods.map(period => share_of_day(period, counted))))
+  mean = weighted_mean(periods.map(period => share_of_day(period, counted)))
+
+  // This comes last, since the other refusals say more, such as which period has no time.
+  if gaps is not :skipped and @window(window).duration() < ms_per_day {
+    fail TimeProblem.shorter_than_a_day
+  }
+
+  spec start = @window(window).start
+  prove if gaps is not :skipped {
+    every time in start..start + 86_400_000 { @should_count(time, window, gaps) }
+  }
+
+  @as_level(mean)
 }
 
 fn share_of_day(period: Period, counted: [Stretch]) -> Share fails OutOfRange | PeriodProblem {
@@ -247,10 +263,9 @@ fn LevelLog.counted(self, chosen: Interval?, gaps: TimeGaps) -> List<Stretch> fa
     (fails TimeProblem.gap(_)) or every time: Int { not @should_count(time, chosen, gaps) }
   }
 
-  window = chosen else @extent() else fail TimeProblem.no_time
+  window = @window(chosen)
   first = @stretches.partition_point(stretch => stretch.interval.end <= window.start)
   var counted = List<Stretch>(), reached = window.start
-  prove every time: Int { @is_in_window(time, chosen) == window.holds(time) }
   for at in first..@stretches.size {
     // The window is done up to `reached`, and no entry that's left has any of that part.
     invariant reached
@@ -476,6 +491,14 @@ fn LevelLog.extended(self, piece: Interval, limit: Int) -> Interval {
   }
 
   whole
+}
+
+fn LevelLog.window(self, chosen: Interval?) -> Interval fails TimeProblem {
+  claim if succeeds {
+    every time: Int { @is_in_window(time, chosen) == result.holds(time) }
+  }
+
+  chosen else @extent() else fail TimeProblem.no_time
 }
 
 // Returns the time from the first start to the last end, or none if the log is empty.

@@ -1,10 +1,8 @@
 // Parts of the day. Every day has 24 hours, since clock changes aren't known.
 
 import ./gain { Gain }
-import ./interval { Interval, last_time, ms_per_hour }
+import ./interval { Interval, last_time, ms_per_day, ms_per_hour }
 import ./numbers { InvalidNumber }
-
-const ms_per_day = 24 * ms_per_hour
 
 // Both 0 and 24 are midnight.
 type Hour = Int where 0 <= it <= 24

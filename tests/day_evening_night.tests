@@ -84,8 +84,8 @@ test "an hour that isn't on the clock, or a gain that's too large, is refused" {
 
 test "a period starts on its hour, to the millisecond" {
   log = log_by_hour([(0, 48, 60.0)])
-  expect log.day_evening_night(Interval(7 * hour, 23 * hour + 1)) succeeds
-  expect log.day_evening_night(Interval(7 * hour - 1, 23 * hour)) succeeds
+  expect log.day_evening_night(Interval(7 * hour, 23 * hour + 1), :skipped) succeeds
+  expect log.day_evening_night(Interval(7 * hour - 1, 23 * hour), :skipped) succeeds
   expect log.day_evening_night(Interval(19 * hour, 31 * hour)) fails :no_time_in(_)
 }
 
