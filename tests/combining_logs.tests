@@ -187,6 +187,28 @@ test "or the other log can be taken for silence then" {
     (hours(9, 10), "59.54"),
     (hours(10, 11), "53.35"),
     (hours(11, 12), "55.00"),
-    (hours(13, 14), "silence"),
   ]
+}
+
+test "a background that runs longer adds no silent time to its total" {
+  total = hourly([(8, 12, 60.0)])
+  background = hourly([(7, 13, 50.0)])
+  source = total.minus_background(background, gaps: :silent)
+  expect rows(source) == [(hours(8, 12), "59.54")]
+  expect printed(source.equivalent()) == "59.54"
+  expect hourly([]).minus_background(background, gaps: :silent) == hourly([])
+  expect rows(total.plus_independent(background, gaps: :silent))
+    == [(hours(7, 8), "50.00"), (hours(8, 12), "60.41"), (hours(12, 13), "50.00")]
+}
+
+test "a hole in a total is still a gap once its background is removed" {
+  total = hourly([(8, 10, 60.0), (11, 13, 60.0)])
+  background = hourly([(7, 12, 50.0)])
+  expect total.minus_background(background) fails DifferentTimes { interval: hours(7, 8) }
+
+  source = total.minus_background(background, gaps: :silent)
+  expect rows(source)
+    == [(hours(8, 10), "59.54"), (hours(11, 12), "59.54"), (hours(12, 13), "60.00")]
+  expect source.equivalent() fails :gap(gap) and gap == hours(10, 11)
+  expect printed(source.equivalent(gaps: :skipped)) == "59.66"
 }
