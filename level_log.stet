@@ -384,6 +384,11 @@ pub fn LevelLog.minus_background(
     }
   }
 
+  // Time that the total lacks never gets a level, not even silence.
+  claim if succeeds {
+    every time: Int { if covers(result.stretches, time) { covers(@stretches, time) } }
+  }
+
   // No background, however high, makes a source that was heard pass for silence.
   claim if succeeds {
     every stretch in result.stretches {

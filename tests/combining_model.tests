@@ -93,6 +93,9 @@ fn expect_like_model(call: Call, first: LevelLog, second: LevelLog, gaps: TimeGa
       return
     }
 
+    // Where there's no total, there's nothing to remove a background from.
+    if call is :remove(_) and not present[0] { continue }
+
     level = call.on_levels(
       level_at(first, time) else Level.silence(first.reference),
       level_at(second, time) else Level.silence(second.reference),
