@@ -21,6 +21,7 @@
 15. When a log is added to another or removed from it, each entry of the result has just the level that the same call gives for their two levels at that time, with both of its ends if it's a bound.
 16. Adding two logs in either order gives the same times and the same physical quantities.
 17. A day-evening-night level never rests on a day that was only partly measured, unless the caller chose that.
+18. Removing a background never gives a level, not even silence, for time that the total lacks.
 
 ## The ends of a bound
 A known level or silence is both of its own ends.

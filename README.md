@@ -141,7 +141,7 @@ The day is 07:00 to 19:00. The evening runs to 23:00 with a penalty of 5 dB, and
 
 Adding or removing a log works a moment at a time, by the rules for two levels, so just some entries may become bounds. The result is a log like any other, in the first one's reference, and is cut wherever an entry of either starts or ends. **Both logs' times have to count from the same midnight,** which can't be checked.
 
-Time that neither log has stays a gap. Time that only one has is refused with `DifferentTimes`, unless you pass `gaps: :skipped` to leave it out of the result, or `gaps: :silent` to take the other log for silence then. That goes for whichever log lacks the time, so above it would make the site silent while its meter was off. If only your source is off at times, give it entries of `Level.silence`.
+Time that neither log has stays a gap. Time that only one has is refused with `DifferentTimes`, unless you pass `gaps: :skipped` to leave it out of the result, or `gaps: :silent` to take the other log for silence then. In a sum, that goes for whichever log lacks the time, so above it would make the site silent while its meter was off. If only your source is off at times, give it entries of `Level.silence`. In `minus_background`, only the background is taken for silence, so the result has just the total's times.
 
 **Clock changes aren't known.** Every day has 24 hours, so after the clocks go forward or back, the periods are an hour off the local time, and there's no error. Start a new log at the change, with its times counted by the new clock.
 
@@ -201,11 +201,11 @@ Each line is about calls that succeed, unless it says when a call succeeds or fa
 - Unless you skip gaps, a day-evening-night level counts every moment of some 24 hours in a row, and by default all of those were measured. It's only refused as shorter than a day if you didn't skip gaps and there are no such 24 hours. Which refusal you get when several apply is only tested.
 - The level exceeded is the lowest level that counts such that at most the given percent of the time is higher. With bounds, that holds for the upper ends and for the lower ends separately. Telling which of two levels is higher is only tested here.
 
-**Adding and removing logs.** With `gaps: :silent`, these lines take a log to be silent wherever only the other has an entry, even if it's the total.
+**Adding and removing logs.** With `gaps: :silent`, these lines take a background, or either log of a sum, to be silent wherever only the other log has an entry.
 - Each entry of the result has just the level that the same call gives for the two logs' levels, at every moment of the entry, with both ends of a bound and the same margin. The result is in the first log's reference.
-- The result has just the moments that both logs have, or with `gaps: :silent` those that either has. Each entry runs from one start or end in either log to the very next. Adding in either order gives the same times.
+- The result has just the moments that both logs have. With `gaps: :silent`, a sum has those that either has, and removing a background gives just the total's. Each entry runs from one start or end in either log to the very next. Adding in either order gives the same times.
 - The calls fail in exactly three cases: the references are incompatible, the call on levels would fail at one of the result's moments, or some moment is in just one log and you didn't say what to do with it. Which time a refusal names is only tested.
-- A sum is a bound wherever either log is, except in time that you skipped. Removing a background never leaves silence where the total was measured and wasn't silent.
+- A sum is a bound wherever either log is, except in time that you skipped. Removing a background never leaves silence where the total was measured and wasn't silent, and never gives a level, not even silence, for time that the total lacks.
 
 ## What's only tested
 Every number that comes from a logarithm is only tested: sums, means, equivalent levels, exposures, day-evening-night levels, background corrections, the size of each end of a bound, changes of reference, conversions to and from linear values and ratios, band edges, and the weighting curves. The tests compare them with plain textbook formulas on generated inputs, and the A and C weightings with the standard's formulas and published tables. These are only tested too:

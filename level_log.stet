@@ -324,12 +324,12 @@ pub fn LevelLog.plus_independent(self, other: LevelLog, gaps: TimeGaps = :refuse
   claim if fails DifferentTimes(_) { gaps is :refused and not @has_same_times(other) }
   claim if fails OutOfRange(_) {
     any time: Int {
-      @should_combine(other, time, gaps)
+      @should_combine(other, time, gaps, gaps)
         and not (@level_at(time).plus_independent(other.level_at(time)) succeeds)
     }
   }
 
-  claim if succeeds { result.is_laid_out_from(self, other, gaps) }
+  claim if succeeds { result.is_laid_out_from(self, other, gaps, gaps) }
   claim if succeeds {
     every stretch in result.stretches {
       every time in stretch.interval.start..stretch.interval.end {
@@ -351,11 +351,12 @@ pub fn LevelLog.plus_independent(self, other: LevelLog, gaps: TimeGaps = :refuse
     }
   }
 
-  @combined(other, gaps, (own, theirs) => power_sum([own, theirs]))
+  @combined(other, gaps, gaps, (own, theirs) => power_sum([own, theirs]))
 }
 
 // Does what `Level.minus_background` does at each moment, so just some entries may become bounds.
-// The two logs' times are treated as in `plus_independent`.
+// The two logs' times are treated as in `plus_independent`, except that only the background is ever
+// taken for silence. So the result has no time that this total lacks.
 pub fn LevelLog.minus_background(
   self,
   background: LevelLog,
@@ -367,12 +368,12 @@ pub fn LevelLog.minus_background(
   claim if fails DifferentTimes(_) { gaps is :refused and not @has_same_times(background) }
   claim if fails OutOfRange(_) {
     any time: Int {
-      @should_combine(background, time, gaps)
+      @should_combine(background, time, :skipped, gaps)
         and not (@level_at(time).minus_background(background.level_at(time), margin) succeeds)
     }
   }
 
-  claim if succeeds { result.is_laid_out_from(self, background, gaps) }
+  claim if succeeds { result.is_laid_out_from(self, background, :skipped, gaps) }
   claim if succeeds {
     every stretch in result.stretches {
       every time in stretch.interval.start..stretch.interval.end {
@@ -386,7 +387,9 @@ pub fn LevelLog.minus_background(
 
   // Time that the total lacks never gets a level, not even silence.
   claim if succeeds {
-    every time: Int { if covers(result.stretches, time) { covers(@stretches, time) } }
+    every time: Int {
+      if covers(result.stretches, time) { covers(@stretches, time) }
+    }
   }
 
   // No background, however high, makes a source that was heard pass for silence.
@@ -396,29 +399,35 @@ pub fn LevelLog.minus_background(
     }
   }
 
-  @combined(background, gaps, (total, noise) => subtract(total, noise, margin))
+  total_gaps: TimeGaps = if gaps is :silent { :skipped } else { gaps }
+  @combined(background, total_gaps, gaps, (total, noise) => subtract(total, noise, margin))
 }
 
 // Cuts time wherever an entry of either log starts or ends, and combines their values in each
-// piece.
+// piece. `own_gaps` says what to do with time that just this log lacks, and `their_gaps` with time
+// that just the other does.
 fn LevelLog.combined(
   self,
   other: LevelLog,
-  gaps: TimeGaps,
+  own_gaps: TimeGaps,
+  their_gaps: TimeGaps,
   combine: pure fn(Magnitude, Magnitude) -> Magnitude fails OutOfRange,
 ) -> LevelLog fails DifferentTimes | Incompatible | OutOfRange {
   claim (fails Incompatible) == not @reference.is_compatible(other.reference)
-  claim if gaps is :refused and not @has_same_times(other) { fails }
-  claim if fails DifferentTimes(_) { gaps is :refused and not @has_same_times(other) }
+  claim if any time: Int { @should_refuse(other, time, own_gaps, their_gaps) } { fails }
+  claim if fails DifferentTimes(_) {
+    any time: Int { @should_refuse(other, time, own_gaps, their_gaps) }
+  }
+
   claim if fails OutOfRange(_) {
     any time: Int {
-      @should_combine(other, time, gaps)
+      @should_combine(other, time, own_gaps, their_gaps)
         and not (other.level_at(time).magnitude_in(@reference) returns second
           and combine(@magnitude_at(time), second) succeeds)
     }
   }
 
-  claim if succeeds { result.is_laid_out_from(self, other, gaps) }
+  claim if succeeds { result.is_laid_out_from(self, other, own_gaps, their_gaps) }
   claim if succeeds {
     every stretch in result.stretches {
       every time in stretch.interval.start..stretch.interval.end {
@@ -440,12 +449,11 @@ fn LevelLog.combined(
       or other.is_cut_at(reached)
     invariant are_apart(stretches) and stretches.all(stretch => stretch.interval.end <= reached)
     invariant every time: Int {
-      covers(stretches, time) == (time < reached and @should_combine(other, time, gaps))
+      covers(stretches, time)
+        == (time < reached and @should_combine(other, time, own_gaps, their_gaps))
     }
 
-    invariant if gaps is :refused {
-      every time in 0..reached { covers(@stretches, time) == covers(other.stretches, time) }
-    }
+    invariant every time in 0..reached { not @should_refuse(other, time, own_gaps, their_gaps) }
 
     invariant stretches.all(stretch => @is_piece(other, stretch.interval))
 
@@ -453,11 +461,11 @@ fn LevelLog.combined(
     (theirs, their_cut) = other.steady_from(reached)
     piece = all_time.between(reached, min(own_cut, their_cut)) else break
     reached = piece.end
-    match (own, theirs, gaps) {
-      (none, none, _) | (none, _, :skipped) | (_, none, :skipped) => {}
-      (none, _, :refused) => fail DifferentTimes { interval: other.extended(piece, own_cut) }
-      (_, none, :refused) => fail DifferentTimes { interval: @extended(piece, their_cut) }
-      (some(_), some(_), _) | (_, _, :silent) => {
+    match (own, own_gaps, theirs, their_gaps) {
+      (none, _, none, _) | (none, :skipped, _, _) | (_, _, none, :skipped) => {}
+      (none, :refused, _, _) => fail DifferentTimes { interval: other.extended(piece, own_cut) }
+      (_, _, none, :refused) => fail DifferentTimes { interval: @extended(piece, their_cut) }
+      (some(_), _, some(_), _) | (none, :silent, _, _) | (_, _, none, :silent) => {
         magnitude = combine(own else :silence, (theirs else :silence).shifted(offset))
         stretches.push(Stretch { interval: piece, magnitude })
       }
@@ -619,11 +627,31 @@ spec fn LevelLog.has_same_times(self, other: LevelLog) -> Bool {
   every time: Int { covers(@stretches, time) == covers(other.stretches, time) }
 }
 
-spec fn LevelLog.should_combine(self, other: LevelLog, time: Int, gaps: TimeGaps) -> Bool {
-  if gaps is :silent {
-    covers(@stretches, time) or covers(other.stretches, time)
+spec fn LevelLog.should_combine(
+  self,
+  other: LevelLog,
+  time: Int,
+  own_gaps: TimeGaps,
+  their_gaps: TimeGaps,
+) -> Bool {
+  if covers(@stretches, time) {
+    covers(other.stretches, time) or their_gaps is :silent
   } else {
-    covers(@stretches, time) and covers(other.stretches, time)
+    covers(other.stretches, time) and own_gaps is :silent
+  }
+}
+
+spec fn LevelLog.should_refuse(
+  self,
+  other: LevelLog,
+  time: Int,
+  own_gaps: TimeGaps,
+  their_gaps: TimeGaps,
+) -> Bool {
+  if covers(@stretches, time) {
+    not covers(other.stretches, time) and their_gaps is :refused
+  } else {
+    covers(other.stretches, time) and own_gaps is :refused
   }
 }
 
@@ -636,10 +664,16 @@ spec fn LevelLog.is_piece(self, other: LevelLog, piece: Interval) -> Bool {
     }
 }
 
-spec fn LevelLog.is_laid_out_from(self, first: LevelLog, second: LevelLog, gaps: TimeGaps) -> Bool {
+spec fn LevelLog.is_laid_out_from(
+  self,
+  first: LevelLog,
+  second: LevelLog,
+  first_gaps: TimeGaps,
+  second_gaps: TimeGaps,
+) -> Bool {
   identical(@reference, first.reference)
     and @stretches.all(stretch => first.is_piece(second, stretch.interval))
     and every time: Int {
-      covers(@stretches, time) == first.should_combine(second, time, gaps)
+      covers(@stretches, time) == first.should_combine(second, time, first_gaps, second_gaps)
     }
 }
