@@ -1,7 +1,7 @@
 # Notes
 
 ## Open questions about the spec
-- **When two logs are combined, what about time that only one of them has?** The ticket doesn't say. Taking the other for silence would break rule 13. So would leaving that time out, since no answer would notice that it's missing from the start or the end. So it's refused, even where a background just runs longer than its total, unless the caller passes `gaps: :skipped` or `gaps: :silent`, as for an answer.
+There are none.
 
 ## Rules that must always hold
 1. Gains add and cancel exactly, both among themselves and on a level.
@@ -40,6 +40,7 @@ A known level or silence is both of its own ends.
 - A period's hours are from 0 to 24, and both of those are midnight. One that ends at the hour when it starts lasts the whole day.
 - For the level exceeded, a level is higher than another however small the gap, down to about 10^-18 dB. Going by a billionth instead would move no answer by more than that billionth.
 - Two logs that are combined are cut wherever an entry of either starts or ends, and nowhere else. Neighbors at the same level aren't joined.
+- Time that only one of two logs has is refused by default, even where a background just runs longer than its total.
 - Time that neither of two logs has stays a gap when they're combined, whatever `gaps` is.
 - Refusing two logs for their times names the first time that only one has, for as long as that log has entries and the other has none.
 - Two logs with incompatible references are refused for that, whatever their times, and even if they're empty.
