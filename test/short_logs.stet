@@ -52,8 +52,54 @@ fn add_first_seconds(month: LevelLog) {
   })
 }
 
+// Every call that leaves out the time that only the long log has.
+type Call =
+  | short_plus_long
+  | long_plus_short
+  | short_less_long
+  | long_less_short
+  | short_less_silent
+
+fn Call.run(self, short: LevelLog, long: LevelLog) -> LevelLog {
+  match self {
+    :short_plus_long => short.plus_independent(long, gaps: :skipped)
+    :long_plus_short => long.plus_independent(short, gaps: :skipped)
+    :short_less_long => short.minus_background(long, gaps: :skipped)
+    :long_less_short => long.minus_background(short, gaps: :skipped)
+    :short_less_silent => short.minus_background(long, gaps: :silent)
+  }
+}
+
+// The long log's time may be before, between or after a short one's entries, each of one second.
+fn check_every_layout(long: LevelLog) {
+  last_hour = (hour_count - 1) * hour
+  layouts: List<List<Int>> = [[], [0], [last_hour], [0, last_hour], [2 * last_hour]]
+  for starts in layouts {
+    short = LevelLog(starts.map(start => (Interval(start, start + second), Level(60.0, dba))), dba)
+    for call in Call.all {
+      job = "{call} with entries from {starts}"
+      size = starts.count(start => start <= last_hour or call is :short_less_silent)
+      for_each_hour(job, _ => {
+        found = call.run(short, long).entries().size
+        if found != size { fail Wrong { job, found: "{found} entries" } }
+      })
+    }
+  }
+}
+
+// Returns a month in which every other second is a gap.
+fn patchy_month() -> LevelLog {
+  entries = List.filled_by(hour_count * 1800, at => {
+    (Interval(2 * at * second, (2 * at + 1) * second), Level(50.0, dba))
+  })
+
+  LevelLog(entries, dba)
+}
+
 fn main() {
   month = each_second(0, hour_count * 3600, 50.0)
+  check_every_layout(month)
+  check_every_layout(patchy_month())
   correct_each_hour(month, :skipped)
   correct_each_hour(month, :silent)
   add_first_seconds(month)
