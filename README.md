@@ -214,6 +214,7 @@ Every number that comes from a logarithm is only tested: sums, means, equivalent
 - Each band of a mean of spectra is the mean of that band's levels.
 - Adding two logs in either order gives the same physical quantities, apart from rounding.
 - A month of one-second entries takes seconds, and so does adding or removing another. test/month.stet runs one.
+- Time that's left out when two logs are combined costs almost nothing, so correcting 720 hourly logs by a month's background takes seconds too. test/short_logs.stet runs that.
 - Which lower end a sum with phases has, and when that's silence.
 - What a refusal's message says.
 - A quantity is never above itself, when it's reached in different ways and references.

@@ -462,7 +462,10 @@ fn LevelLog.combined(
     piece = all_time.between(reached, min(own_cut, their_cut)) else break
     reached = piece.end
     match (own, own_gaps, theirs, their_gaps) {
-      (none, _, none, _) | (none, :skipped, _, _) | (_, _, none, :skipped) => {}
+      // A gap that's skipped is crossed in one step, however many entries the other log has in it.
+      (none, :skipped, _, _) => reached = own_cut
+      (_, _, none, :skipped) => reached = their_cut
+      (none, _, none, _) => {}
       (none, :refused, _, _) => fail DifferentTimes { interval: other.extended(piece, own_cut) }
       (_, _, none, :refused) => fail DifferentTimes { interval: @extended(piece, their_cut) }
       (some(_), _, some(_), _) | (none, :silent, _, _) | (_, _, none, :silent) => {
