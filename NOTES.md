@@ -22,6 +22,7 @@ There are none.
 16. Adding two logs in either order gives the same times and the same physical quantities.
 17. A day-evening-night level never rests on a day that was only partly measured, unless the caller chose that.
 18. Removing a background never gives a level, not even silence, for time that the total lacks.
+19. A bound that's rebuilt from the two ends that it reads back is still a bound, with the same ends apart from rounding.
 
 ## The ends of a bound
 A known level or silence is both of its own ends.

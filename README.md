@@ -43,7 +43,7 @@ A **Level** is silence, a known number of decibels or an upper bound. A bound ha
 
 | To | Call |
 |-|-|
-| Make one | `Level(decibels, reference)`, `Level.from_linear`, `Level.at_most`, `Level.silence` |
+| Make one | `Level(decibels, reference)`, `Level.from_linear`, `Level.at_most`, `Level.between(lower, upper, reference)`, `Level.silence` |
 | Read it | `reading()`, which gives a bound's upper end, and `lower_end()`. `decibels()` and `linear()` fail for a bound |
 | Apply a gain | `apply(gain)` |
 | Add unrelated sources | `plus_independent(other)`, `Level.independent_sum(levels, reference)` |
@@ -56,6 +56,8 @@ A **Level** is silence, a known number of decibels or an upper bound. A bound ha
 `is_above` says yes if this level's lower end is above the other's upper end, and no if its upper end isn't above the other's lower end. Otherwise it fails with `NoNumber`. A known level or silence is both of its own ends.
 
 In `is_above`, two numbers within **a billionth of a decibel** of each other count as equal, whether they're known levels or the ends of bounds. So 0.4 W after a gain of 10 dB isn't above a limit of 4 W, though rounding leaves their numbers a hair apart. Rounding can exceed a billionth in extreme cases, such as sources that cancel to about 90 dB below themselves.
+
+To save a bound, keep the numbers from `lower_end()` and `reading()`, and give them to `Level.between` later. That makes a bound even if the two are equal. A lower end of minus infinity is the same as `Level.at_most`, and minus infinity for both is silence. It refuses a lower end that's above the upper, however slightly, and an end that `Level` would refuse.
 
 A bound prints as "100.00 to 100.01 dB SPL", or as "at most 100.01 dB SPL" if its lower end is silence. The upper end is rounded up and the lower end down, except that one within a billionth of a decibel of a whole hundredth prints as that hundredth.
 
@@ -176,6 +178,7 @@ Each line is about calls that succeed, unless it says when a call succeeds or fa
 
 **Bounds, silence and sums**
 - For levels and spectra, a gain, a new reference, a sum, a weighting, a merge or a total that starts with an upper bound ends with one. So does removing a background from anything but silence. An upper bound is never read by `decibels()` or `linear()`, and `reading()` always marks it.
+- `Level.between` succeeds exactly when both ends would be accepted as levels and the lower isn't above the upper. It gives a bound with just those ends, or silence if both are minus infinity.
 - `lower_end()` gives a known level's own number, and minus infinity for silence or `Level.at_most`.
 - The lower end of an independent sum is silence exactly when the lower ends of all its sources are. Its size is only tested.
 - A silent level stays silent under any gain. An independent sum of levels is silent exactly when all of them are. Removing a compatible silence from a level always succeeds, and changes nothing.
@@ -210,6 +213,7 @@ Each line is about calls that succeed, unless it says when a call succeeds or fa
 ## What's only tested
 Every number that comes from a logarithm is only tested: sums, means, equivalent levels, exposures, day-evening-night levels, background corrections, the size of each end of a bound, changes of reference, conversions to and from linear values and ratios, band edges, and the weighting curves. The tests compare them with plain textbook formulas on generated inputs, and the A and C weightings with the standard's formulas and published tables. These are only tested too:
 - Whatever values the bounded inputs really have, the true result lies between the two ends, apart from rounding. The tests draw chains of gains, sums and backgrounds, and logs with each of their answers.
+- A bound that's rebuilt from the ends that it reads back is accepted, and reads back the same ends.
 - Reordering a log's entries, or cutting them into pieces, changes no answer.
 - Each band of a mean of spectra is the mean of that band's levels.
 - Adding two logs in either order gives the same physical quantities, apart from rounding.

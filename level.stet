@@ -68,6 +68,34 @@ pub fn Level.at_most(decibels: F64, take reference: Reference) -> Level
   Level { ..level, magnitude: level.magnitude.as_bound() }
 }
 
+// Makes a bound from its two ends, such as those that `lower_end` and `reading` gave. It's a bound
+// even if they're equal. Minus infinity is silence.
+pub fn Level.between(lower: F64, upper: F64, take reference: Reference) -> Level
+    fails InvalidNumber | OutOfRange {
+  claim succeeds
+    == (lower <= upper
+      and Level(lower, old reference) succeeds
+      and Level(upper, old reference) succeeds)
+  claim if succeeds {
+    if upper == -F64.infinity() { result.is_silent() } else { result.is_upper_bound() }
+  }
+
+  claim if succeeds {
+    identical(result.reference, old reference)
+      and identical(result.magnitude.floor(), Level(lower, old reference).magnitude.floor())
+      and identical(result.magnitude.ceiling(), Level(upper, old reference).magnitude.ceiling())
+  }
+
+  lowest = Level(lower, reference).magnitude
+  highest = Level(upper, reference).magnitude
+  if lower > upper {
+    fail InvalidNumber { what: "lower end for a bound up to {upper}", value: lower }
+  }
+
+  top = highest.ceiling() else return Level.silence(reference)
+  Level { reference, magnitude: :bound(lowest.floor(), top) }
+}
+
 // Makes a level from a power or an RMS amplitude, in the reference's unit. Zero is silence.
 pub fn Level.from_linear(value: F64, take reference: Reference) -> Level
     fails InvalidNumber | OutOfRange {

@@ -144,7 +144,14 @@ pub fn read_back(number: F64, reference: Reference) -> (F64, Reading, Reading) {
 pub fn read_back_lower_end(span: Span, reference: Reference) -> F64 {
   claim succeeds and (result - span.lower).abs() <= 2e-12
 
+  proof lesser_is_near(Decibels(span.lower).value(), Decibels(span.upper).value(), span)
   span.bound(reference).lower_end()
+}
+
+proof fn lesser_is_near(lower: F64, upper: F64, span: Span) {
+  require (lower - span.lower).abs() <= 1e-12, (upper - span.upper).abs() <= 1e-12
+
+  claim (min(lower, upper) - span.lower).abs() <= 2e-12
 }
 
 // A bound is rounded to the lowest hundredth that it isn't over by more than a billionth of a
@@ -220,9 +227,7 @@ pub fn compare_between_ends(own: Span, other: Span, reference: Reference) -> Boo
 pub data Span { lower: F64, actual: F64, upper: F64 }
   where -1000.0 <= lower <= actual <= upper <= 1000.0
 
-fn Span.bound(self, reference: Reference) -> Level {
-  Level.from_magnitude(:bound(Decibels(@lower), Decibels(@upper)), reference)
-}
+fn Span.bound(self, reference: Reference) -> Level { Level.between(@lower, @upper, reference) }
 
 pub fn remove_number(total: F64, noise: F64, margin: Margin, reference: Reference) -> Level {
   require total.abs() <= 1000.0, noise.abs() <= 1000.0, margin <= 1000

@@ -1,8 +1,10 @@
-import levels { Gain, Level, spl }
-import ./helpers { Thousandths, decibels_of, plus_at_most, upper_end }
+import levels { Gain, InvalidNumber, Level, OutOfRange, spl }
+import ./helpers { Thousandths, decibels_of, message_of, plus_at_most, upper_end }
 
 // Saves a level's ends as numbers, and makes a level from them again.
-fn rebuilt(level: Level) -> Level { Level.at_most(upper_end(level), level.reference) }
+fn rebuilt(level: Level) -> Level {
+  Level.between(level.lower_end(), upper_end(level), level.reference)
+}
 
 test "a bound that's rebuilt from its ends can still be compared with a limit" {
   machine = rebuilt(plus_at_most(100.0, 40.0))
@@ -34,4 +36,37 @@ test "any bound is rebuilt with the ends that it read back" (
 
   // The larger scale takes the ends to where a float barely holds hundredths.
   expect_same_ends_when_rebuilt(bound.apply(Gain.units(Int(hundredths) * each(1, 400_000))))
+}
+
+test "a bound that's made from its ends adds like any other" {
+  bound = Level.between(60.0, 62.0, spl)
+  expect "{bound.plus_independent(bound)}" == "63.01 to 65.02 dB SPL"
+}
+
+test "equal ends still make a bound" {
+  bound = Level.between(50.0, 50.0, spl)
+  expect "{bound}" == "50.00 to 50.00 dB SPL"
+  expect bound.decibels() fails :upper_bound
+}
+
+test "an end of minus infinity is silence" {
+  bound = Level.between(-F64.infinity(), 60.0, spl)
+  expect bound == Level.at_most(60.0, spl) and "{bound}" == "at most 60.00 dB SPL"
+  expect Level.between(-F64.infinity(), -F64.infinity(), spl) == Level.silence(spl)
+}
+
+test "a lower end above the upper is refused, however slightly" {
+  expect message_of(() => Level.between(60.000_000_000_001, 60.0, spl))
+    == "60.000000000001 isn't a valid lower end for a bound up to 60"
+  expect Level.between(5e-324, 0.0, spl) fails InvalidNumber { .. }
+  expect Level.between(60.0, -F64.infinity(), spl) fails InvalidNumber { .. }
+}
+
+test "an end that isn't a level is refused as that level would be" {
+  bad = each(F64.nan(), F64.infinity(), 1e14, -1e14)
+  other = each(60.0, -F64.infinity(), bad)
+  message = message_of(() => Level(bad, spl))
+  expect message_of(() => Level.between(bad, other, spl)) == message
+  expect message_of(() => Level.between(other, bad, spl)) == message
+  expect Level.between(-1e14, 60.0, spl) fails OutOfRange {}
 }
