@@ -70,3 +70,17 @@ test "an end that isn't a level is refused as that level would be" {
   expect message_of(() => Level.between(other, bad, spl)) == message
   expect Level.between(-1e14, 60.0, spl) fails OutOfRange {}
 }
+
+test "a level at the very end of the range reads back numbers that are accepted again" {
+  sign = each(1, -1)
+  farthest = Gain.units(sign * 1_000_000_000_000_000)
+  for hundred_thousandths in 0..500 {
+    rest = F64(sign * hundred_thousandths) / 1e5
+    expect_same_ends_when_rebuilt(Level.between(rest, rest, spl).apply(farthest))
+    expect_same_ends_when_rebuilt(Level.at_most(rest, spl).apply(farthest))
+
+    number = Level(rest, spl).apply(farthest).decibels()
+    expect Level(number, spl).decibels() == number
+    expect (number - F64(farthest)).is_near(rest, 0.002)
+  }
+}
