@@ -28,7 +28,12 @@ pub fn Decibels.new(value: F64) -> Decibels fails OutOfRange {
   Decibels { whole, rest: value - F64(whole) }
 }
 
-pub fn Decibels.value(self) -> F64 { F64(@whole) + @rest }
+// This is the highest float that `Decibels.new` accepts.
+const max_value = 10_000_000_000_000.004
+
+// At the very ends of the range, the nearest float would be refused if it were given back. So this
+// returns the one beside it.
+pub fn Decibels.value(self) -> F64 { (F64(@whole) + @rest).clamp(-max_value, max_value) }
 
 pub fn Decibels.rounded_up(self) -> Gain {
   if @rest > tolerance { @whole + 0.01 } else { @whole }
