@@ -102,3 +102,13 @@ test "a failure about bands names them" {
   expect message_of(() => third.merged_into([Band(2.0, 4.0), Band(1.0, 3.0)]))
     == "the bands 1 to 3 Hz and 2 to 4 Hz overlap"
 }
+
+test "a refusal doesn't name two references by the same symbol" {
+  own_dbm = Reference(:power, 1.0, "mW", symbol: "dBm")
+  expect message_of(() => Level(0.0, own_dbm).relative_to(dbm))
+    == "a level in dB re 1 mW (power) can't be used as one in dB re 0.001 W (power)"
+  expect message_of(() => Level(0.0, dbm).plus_independent(Level(0.0, dbv)))
+    == "a level in dBV can't be used as one in dBm"
+  expect message_of(() => Level(0.0, dbm).across_impedance(50.0, dbm))
+    == "no impedance converts a level in dBm to one in dBm"
+}
