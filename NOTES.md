@@ -50,6 +50,8 @@ A known level or silence is both of its own ends.
 - A level, and each end of a bound that isn't silence, has to be within 10^13 dB of its reference, because a float soon stops holding hundredths beyond that. So does one that's converted to be compared or combined, and a period's level before and after its gain.
 - A level never reads back a number that would be refused. Within half a hundredth of the limit, it may read back the float beside the nearest one, for rule 19.
 - A call fails with `OutOfRange` even if only a bound's lower end would go out of range. Making that end silence would stop a gain from being undone, against rule 1.
+- Where two different references would print alike in a refusal, each is named as it would print with no symbol.
+- `Level.between` refuses an end that isn't a level just as `Level` would, and ends that are the wrong way round with `InvalidNumber`.
 - Refusing any bound says "only bounds on the level are known".
 - A level keeps its fractions of a hundredth. A known one prints to the nearest hundredth. In printing and in `gain_over`, half a hundredth may go either way.
 - `==` compares how levels are written, so 30 dBm isn't equal to 0 dBW.

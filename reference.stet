@@ -38,12 +38,20 @@ pub data Incompatible {
 
 Incompatible is Shown {
   fn text(self) -> Text {
+    found = @found.name_beside(@expected)
+    expected = @expected.name_beside(@found)
     if @is_across_impedance {
-      "no impedance converts a level in {@found} to one in {@expected}"
+      "no impedance converts a level in {found} to one in {expected}"
     } else {
-      "a level in {@found} can't be used as one in {@expected}"
+      "a level in {found} can't be used as one in {expected}"
     }
   }
+}
+
+// Returns how this reference prints, but without its symbol if a different one would print alike.
+fn Reference.name_beside(self, other: Reference) -> Text {
+  name = "{self}"
+  if self != other and name == "{other}" { "{Reference { ..self, symbol: none }}" } else { name }
 }
 
 pub data AlreadyWeighted { weighting: Text }
