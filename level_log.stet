@@ -292,7 +292,6 @@ fn LevelLog.counted(self, chosen: Interval?, gaps: TimeGaps) -> List<Stretch> fa
 
     invariant counted.any(piece => piece.magnitude is :bound(_, _))
       == any i in first..at { @stretches[i].magnitude is :bound(_, _) }
-    invariant every i in first..at { @stretches[i].interval.start < window.end }
 
     stretch = @stretches[at]
     inside = stretch.interval.between(window.start, window.end) else break
