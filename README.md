@@ -201,7 +201,7 @@ Each line is about calls that succeed, unless it says when a call succeeds or fa
 - Unless you choose otherwise, all four answers are refused if any moment of the window has no entry. The refusal names the window's first gap. The default window runs from the first start to the last end, so pass your own to catch a meter that started late or stopped early.
 - Each answer is in the log's reference. It's a bound exactly when an entry that reaches into the window is, except that the level exceeded may be silence instead.
 - A day-evening-night level is refused unless each hour of the day is in just one period. An entry's time in a period is just its milliseconds that fall in the period's hours, over any number of days.
-- Unless you skip gaps, a day-evening-night level counts every moment of some 24 hours in a row, and by default all of those were measured. It's only refused as shorter than a day if you didn't skip gaps and there are no such 24 hours. Which refusal you get when several apply is only tested.
+- If you don't skip gaps, a day-evening-night level is refused unless every moment of some 24 hours in a row counts. If gaps are refused, that means that all of them were measured. It's only refused as shorter than a day if you didn't skip gaps and there are no such 24 hours. Which refusal you get when several apply is only tested.
 - The level exceeded is the lowest level that counts such that at most the given percent of the time is higher. With bounds, that holds for the upper ends and for the lower ends separately. Telling which of two levels is higher is only tested here.
 
 **Adding and removing logs.** With `gaps: :silent`, these lines take a background, or either log of a sum, to be silent wherever only the other log has an entry.
