@@ -11,18 +11,14 @@ There are none.
 5. Silence is a level like any other: no gain makes it heard, and adding or removing it changes nothing.
 6. Changing a level's reference never changes the physical quantity that it stands for.
 7. No band is lost or counted twice when a spectrum is merged or totaled, and none is weighted twice.
-8. A level is never above another that stands for the same physical quantity, whichever compatible reference each is in. Comparisons go by the numbers that levels hold, so this stops where rounding exceeds a billionth of a decibel, as in deep cancellation.
-9. A level that's more than a billionth of a decibel above another is called above it.
-10. A comparison answers only if every value between the ends gives the same answer.
-11. Whatever values the bounded inputs really have, the true result lies between its two ends, apart from rounding.
+8. A level is above another exactly when it's higher by more than a billionth of a decibel, so never when they stand for the same physical quantity, whichever compatible reference each is in. Comparisons go by the numbers that levels hold, so this stops where rounding exceeds that billionth, as in deep cancellation.
+9. Whatever values the bounded inputs really have, the true result lies between its two ends, apart from rounding, and a comparison answers only if every value between the ends gives the same answer.
+10. A bound that's rebuilt from the two ends that it reads back is still a bound, with the same ends apart from rounding.
+11. A mean or an equivalent level is never above the highest level that counts in it, nor below the lowest.
 12. Every moment counts once: reordering a log's entries, or cutting one into pieces at the same level, moves no answer by more than a billionth of a decibel.
-13. Time that wasn't measured is never skipped or taken for silence unless the caller chose that.
-14. A mean or an equivalent level is never above the highest level that counts in it, nor below the lowest.
-15. When a log is added to another or removed from it, each entry of the result has just the level that the same call gives for their two levels at that time, with both of its ends if it's a bound.
-16. Adding two logs in either order gives the same times and the same physical quantities.
-17. A day-evening-night level never rests on a day that was only partly measured, unless the caller chose that.
-18. Removing a background never gives a level, not even silence, for time that the total lacks.
-19. A bound that's rebuilt from the two ends that it reads back is still a bound, with the same ends apart from rounding.
+13. Unless the caller chose that, time that wasn't measured is never skipped or taken for silence, and a day-evening-night level never rests on a day that was only partly measured.
+14. When a log is added to another or removed from it, each entry of the result has just the level that the same call gives for their two levels at that time, with both of its ends if it's a bound. Adding in either order gives the same times and the same physical quantities.
+15. Removing a background never gives a level, not even silence, for time that the total lacks.
 
 ## The ends of a bound
 A known level or silence is both of its own ends.
@@ -48,7 +44,7 @@ A known level or silence is both of its own ends.
 
 ## Other rules
 - A level, and each end of a bound that isn't silence, has to be within 10^13 dB of its reference, because a float soon stops holding hundredths beyond that. So does one that's converted to be compared or combined, and a period's level before and after its gain.
-- A level never reads back a number that would be refused. Within half a hundredth of the limit, it may read back the float beside the nearest one, for rule 19.
+- A level never reads back a number that would be refused. Within half a hundredth of the limit, it may read back the float beside the nearest one, for rule 10.
 - A call fails with `OutOfRange` even if only a bound's lower end would go out of range. Making that end silence would stop a gain from being undone, against rule 1.
 - Where two different references would print alike in a refusal, each is named as it would print with no symbol.
 - `Level.between` refuses an end that isn't a level just as `Level` would, and ends that are the wrong way round with `InvalidNumber`.
