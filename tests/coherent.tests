@@ -24,6 +24,13 @@ test "sources that are spread evenly around the circle make silence" (start: i16
   expect Level.coherent_sum(sources, spl).is_silent()
 }
 
+test "adding sources one at a time loses the phase of their sum so far" {
+  source = Level(60.0, spl)
+  sources = [0.0, 120.0, 240.0].map(degrees => Phasor { level: source, degrees })
+  expect Level.coherent_sum(sources, spl).is_silent()
+  expect "{source.plus_coherent(source, 120.0).plus_coherent(source, 240.0)}" == "60.00 dB SPL"
+}
+
 test "a near miss isn't taken for silence" {
   volt = Level.from_linear(1.0, dbv)
   expect volt.plus_coherent(Level.from_linear(0.999_999_999, dbv), 180.0)

@@ -190,6 +190,15 @@ test "or the other log can be taken for silence then" {
   ]
 }
 
+test "skipping gaps can cut off a log's end, and then there's no gap to refuse" {
+  site = hourly([(8, 9, 60.0), (9, 12, 90.0)])
+  expect printed(site.equivalent()) == "88.75"
+
+  sum = site.plus_independent(hourly([(8, 9, 50.0)]), gaps: :skipped)
+  expect rows(sum) == [(hours(8, 9), "60.41")]
+  expect printed(sum.equivalent()) == "60.41"
+}
+
 test "a background that runs longer adds no silent time to its total" {
   total = hourly([(8, 12, 60.0)])
   background = hourly([(7, 13, 50.0)])

@@ -15,6 +15,13 @@ test "levels that just make up for the penalties aren't above the day's" {
   expect level == Level(60.0, dba) and not level.is_above(Level(60.0, dba))
 }
 
+test "durations start at midnight, and not when the day's period does" {
+  from_midnight = log_of([(12 * hour, 60.0), (4 * hour, 55.0), (8 * hour, 50.0)])
+  from_seven = log_by_hour([(7, 19, 60.0), (19, 23, 55.0), (23, 31, 50.0)])
+  expect "{from_midnight.day_evening_night()}" == "65.16 {dba}"
+  expect "{from_seven.day_evening_night()}" == "60.00 {dba}"
+}
+
 test "periods are weighted by their hours, however much of each was measured" {
   expect "{log_by_hour([(7, 31, 60.0), (31, 43, 70.0)]).day_evening_night()}" == "68.20 {dba}"
 }

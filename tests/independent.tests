@@ -17,6 +17,13 @@ test "independent powers add, and independent amplitudes add by their squares" {
     .is_near(5.0, 1e-12)
 }
 
+test "sound power adds to dBm, since both are in watts, and the sum has the first reference" {
+  sound = Level(90.0, levels.sound_power)
+  radio = Level(0.0, dbm)
+  expect "{sound.plus_independent(radio)}" == "93.01 dB SWL"
+  expect "{radio.plus_independent(sound)}" == "3.01 dBm"
+}
+
 test "the sum agrees with adding plain powers" (first: Thousandths, rest: List<Thousandths>) {
   numbers = (rest + [first]).map(n => decibels_of(n))
   sources = numbers.map(decibels => Level(decibels, spl))

@@ -19,6 +19,14 @@ test "an octave that lacks a third is refused, unless the caller crops it or cal
   expect thirds.merged(:octave, gaps: :silent).level_at(16.0) == Level(60.0, spl)
 }
 
+test "an octave that lacks all of its thirds is left out, and isn't refused" {
+  bands = Band.series(:third_octave, 100.0, 160.0) + Band.series(:third_octave, 400.0, 630.0)
+  octaves = Spectrum(bands, List.filled(6, 60.0), spl).merged(:octave)
+  expect octaves.rows().map(row => "{row.0}: {row.1}")
+    == ["125 Hz octave: 64.77 dB SPL", "500 Hz octave: 64.77 dB SPL"]
+  expect octaves.level_at(250.0) is none
+}
+
 test "a lone 1/12 octave doesn't pass for a whole third of an octave" {
   twelfth = Spectrum([Band.standard(:twelfth_octave, 1010.0)], [60.0], spl)
   third = Band.standard(:third_octave, 1000.0)
@@ -89,6 +97,17 @@ test "cropping keeps the bands that reach into the range" {
   expect spectrum.cropped(5.0, 6.0).total().is_silent()
   expect spectrum.cropped(3.0, 2.0) fails InvalidNumber { .. }
   expect spectrum.cropped(F64.nan(), 2.0) fails InvalidNumber { .. }
+}
+
+test "cropping at a band's rounded edges takes in its neighbor, and at its name doesn't" {
+  octaves = Spectrum(Band.series(:octave, 63.0, 250.0), [60.0, 60.0, 80.0], spl)
+  by_edges = octaves.cropped(90.0, 180.0)
+  expect by_edges.bands == Band.series(:octave, 125.0, 250.0)
+  expect "{by_edges.total()}" == "80.04 dB SPL"
+
+  by_name = octaves.cropped(125.0, 125.0)
+  expect by_name.bands == [Band.standard(:octave, 125.0)]
+  expect "{by_name.total()}" == "60.00 dB SPL"
 }
 
 // Lays bands end to end, with edges at whole hertz so that two layouts often share them.

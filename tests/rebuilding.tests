@@ -1,5 +1,5 @@
-import levels { Gain, InvalidNumber, Level, OutOfRange, spl }
-import ./helpers { Thousandths, decibels_of, message_of, plus_at_most, upper_end }
+import levels { Gain, InvalidNumber, Level, LevelLog, OutOfRange, dba, spl }
+import ./helpers { Thousandths, decibels_of, hour, message_of, plus_at_most, upper_end }
 
 // Saves a level's ends as numbers, and makes a level from them again.
 fn rebuilt(level: Level) -> Level {
@@ -41,6 +41,15 @@ test "any bound is rebuilt with the ends that it read back" (
 test "a bound that's made from its ends adds like any other" {
   bound = Level.between(60.0, 62.0, spl)
   expect "{bound.plus_independent(bound)}" == "63.01 to 65.02 dB SPL"
+}
+
+test "a bound that's made from its ends counts in a log like any other" {
+  entries = [(hour, Level.between(60.0, 62.0, dba)), (hour, Level(60.0, dba))]
+  log = LevelLog.from_durations(entries, dba)
+  expect "{log.equivalent()}" == "60.00 to 61.12 {dba}"
+  expect "{log.exposure()}" == "53.97 to 55.10 {dba}"
+  expect "{log.exceeded_for(0)}" == "60.00 to 62.00 {dba}"
+  expect "{log.exceeded_for(50)}" == "60.00 to 60.00 {dba}"
 }
 
 test "equal ends still make a bound" {

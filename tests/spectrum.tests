@@ -1,5 +1,5 @@
 import levels { Band, BandProblem, Incompatible, Level, Spectrum, dba, dbm, dbw, spl }
-import ./helpers { Thousandths, decibels_of, decibels_of_power, power_of }
+import ./helpers { Thousandths, decibels_of, decibels_of_power, message_of, power_of }
 
 fn three_octaves(decibels: [F64]) -> Spectrum {
   Spectrum(Band.series(:octave, 500.0, 2000.0), decibels, spl)
@@ -100,4 +100,15 @@ test "two spectra need the same bands and compatible references" {
   other = each(shifted, spectrum.cropped(500.0, 1000.0))
   expect spectrum.plus_independent(other) fails :different_bands
   expect spectrum.minus_background(other) fails :different_bands
+}
+
+test "a caller's band with an octave's edges isn't that octave until it's merged" {
+  octave = Band.standard(:octave, 1000.0)
+  standard = Spectrum([octave], [60.0], spl)
+  own = Spectrum([Band(octave.low, octave.high)], [60.0], spl)
+  expect message_of(() => standard.plus_independent(own))
+    == "the two spectra don't have the same bands"
+
+  sum = standard.plus_independent(own.merged(:octave))
+  expect sum.rows().map(row => (row.0, "{row.1}")) == [(octave, "63.01 dB SPL")]
 }
