@@ -1,5 +1,6 @@
 import levels { Gain, Incompatible, Level, Margin, OutOfRange, dba, dbm, dbw, spl }
-import ./helpers { Thousandths, decibels_of, decibels_of_power, plus_at_most, power_of, upper_end }
+import ./helpers { Thousandths, decibels_of, decibels_of_power, margin_of, plus_at_most }
+import ./helpers { power_of, upper_end }
 
 test "the textbook corrections" {
   (gap, correction) = each((3.0, 3.0206), (6.0, 1.2563), (10.0, 0.4576), (20.0, 0.0436))
@@ -47,7 +48,7 @@ test "so it does for any margin, just under it, at it and over it" (
   total: Thousandths,
   steps: u16,
 ) {
-  margin = Margin.of(Gain.units(Int(steps) + 1)) else panic("it's positive")
+  margin = margin_of(Int(steps) + 1)
   beyond = each(-1, 0, 1, 5000)
   both = decibels_of(total)
   noise = F64(total - margin.units * 10 - beyond) / 1000.0
@@ -109,7 +110,7 @@ test "the lower end is the total's lower end less the background's upper end, at
   total: Thousandths,
   steps: u16,
 ) {
-  margin = Margin.of(Gain.units(Int(steps) + 1)) else panic("it's positive")
+  margin = margin_of(Int(steps) + 1)
   beyond = each(-5000, -1, 0, 1, 5000)
   both = decibels_of(total)
   noise = F64(total - margin.units * 10 - beyond) / 1000.0

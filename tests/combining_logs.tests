@@ -1,11 +1,6 @@
 import levels { DifferentTimes, Incompatible, Interval, Level, LevelLog, OutOfRange, TimeGaps }
 import levels { dba, dbm, dbw, spl }
-import ./helpers { hour, hours, log_of, log_with_gap, message_of, minute }
-
-// Returns a log of levels in dB(A), each from one hour until another.
-fn hourly(entries: [(Int, Int, F64)]) -> LevelLog {
-  LevelLog(entries.map(((from, to, decibels)) => (hours(from, to), Level(decibels, dba))), dba)
-}
+import ./helpers { hour, hours, log_by_hour, log_of, log_with_gap, message_of, minute }
 
 fn an_hour_at(level: Level) -> LevelLog { LevelLog([(hours(0, 1), level)], level.reference) }
 
@@ -15,9 +10,9 @@ fn rows(log: LevelLog) -> List<(Interval, Text)> {
   log.entries().map(((interval, level)) => (interval, printed(level)))
 }
 
-fn street() -> LevelLog { hourly([(8, 10, 60.0), (10, 12, 55.0)]) }
+fn street() -> LevelLog { log_by_hour([(8, 10, 60.0), (10, 12, 55.0)]) }
 
-fn pump() -> LevelLog { hourly([(8, 9, 50.0), (9, 11, 58.0), (11, 12, 50.0)]) }
+fn pump() -> LevelLog { log_by_hour([(8, 9, 50.0), (9, 11, 58.0), (11, 12, 50.0)]) }
 
 test "a sum is cut wherever either log is, in whichever order they're added" {
   sum = each(street().plus_independent(pump()), pump().plus_independent(street()))
@@ -33,8 +28,8 @@ test "a sum is cut wherever either log is, in whichever order they're added" {
 }
 
 test "one long entry is added to each of the entries beside it" {
-  site = hourly([(7, 19, 60.0), (19, 23, 55.0), (23, 31, 50.0)])
-  sum = site.plus_independent(hourly([(7, 31, 45.0)]))
+  site = log_by_hour([(7, 19, 60.0), (19, 23, 55.0), (23, 31, 50.0)])
+  sum = site.plus_independent(log_by_hour([(7, 31, 45.0)]))
   expect rows(sum) == [(hours(7, 19), "60.14"), (hours(19, 23), "55.41"), (hours(23, 31), "51.19")]
   expect printed(sum.day_evening_night()) == "60.56"
 }
@@ -68,7 +63,7 @@ test "sources that take turns are loud all the time, and equal neighbors aren't 
 test "a sum is a bound only while a source is" {
   source =
     LevelLog.from_durations([(hour, Level.at_most(60.0, dba)), (hour, Level(60.0, dba))], dba)
-  sum = hourly([(0, 2, 70.0)]).plus_independent(source)
+  sum = log_by_hour([(0, 2, 70.0)]).plus_independent(source)
   expect rows(sum) == [(hours(0, 1), "70.00 to 70.42"), (hours(1, 2), "70.41")]
 }
 
@@ -81,8 +76,8 @@ test "a sum has the first log's reference" {
 }
 
 test "removing a background gives a bound only while it's under the margin" {
-  total = hourly([(8, 10, 65.0), (10, 12, 58.0)])
-  background = hourly([(8, 11, 55.0), (11, 12, 57.0)])
+  total = log_by_hour([(8, 10, 65.0), (10, 12, 58.0)])
+  background = log_by_hour([(8, 11, 55.0), (11, 12, 57.0)])
   source = total.minus_background(background)
   expect rows(source)
     == [(hours(8, 10), "64.54"), (hours(10, 11), "54.98"), (hours(11, 12), "at most 58.00")]
@@ -147,12 +142,12 @@ test "a gap that both logs have is still a gap in their sum" {
 
 test "time that only one log has is refused, and all of the first such time is named" {
   (source, named) = each(
-    (hourly([(11, 12, 50.0)]), hours(8, 11)),
-    (hourly([(8, 9, 50.0)]), hours(9, 12)),
-    (hourly([(8, 9, 50.0), (11, 13, 50.0)]), hours(9, 11)),
-    (hourly([(8, 13, 50.0), (13, 14, 50.0), (15, 16, 50.0)]), hours(12, 14)),
-    (hourly([(12, 13, 50.0)]), hours(8, 12)),
-    (hourly([]), hours(8, 12)),
+    (log_by_hour([(11, 12, 50.0)]), hours(8, 11)),
+    (log_by_hour([(8, 9, 50.0)]), hours(9, 12)),
+    (log_by_hour([(8, 9, 50.0), (11, 13, 50.0)]), hours(9, 11)),
+    (log_by_hour([(8, 13, 50.0), (13, 14, 50.0), (15, 16, 50.0)]), hours(12, 14)),
+    (log_by_hour([(12, 13, 50.0)]), hours(8, 12)),
+    (log_by_hour([]), hours(8, 12)),
   )
 
   message = "only one of the two logs covers {named}"
@@ -164,16 +159,16 @@ test "time that only one log has is refused, and all of the first such time is n
 }
 
 test "time that only one log has can be left out" {
-  other = hourly([(9, 10, 50.0), (11, 13, 50.0)])
+  other = log_by_hour([(9, 10, 50.0), (11, 13, 50.0)])
   expect rows(street().plus_independent(other, gaps: :skipped))
     == [(hours(9, 10), "60.41"), (hours(11, 12), "56.19")]
   expect rows(street().minus_background(other, gaps: :skipped))
     == [(hours(9, 10), "59.54"), (hours(11, 12), "53.35")]
-  expect street().plus_independent(hourly([]), gaps: :skipped) == hourly([])
+  expect street().plus_independent(log_by_hour([]), gaps: :skipped) == log_by_hour([])
 }
 
 test "or the other log can be taken for silence then" {
-  other = hourly([(9, 11, 50.0), (13, 14, 50.0)])
+  other = log_by_hour([(9, 11, 50.0), (13, 14, 50.0)])
   expect rows(street().plus_independent(other, gaps: :silent)) == [
     (hours(8, 9), "60.00"),
     (hours(9, 10), "60.41"),
@@ -191,28 +186,28 @@ test "or the other log can be taken for silence then" {
 }
 
 test "skipping gaps can cut off a log's end, and then there's no gap to refuse" {
-  site = hourly([(8, 9, 60.0), (9, 12, 90.0)])
+  site = log_by_hour([(8, 9, 60.0), (9, 12, 90.0)])
   expect printed(site.equivalent()) == "88.75"
 
-  sum = site.plus_independent(hourly([(8, 9, 50.0)]), gaps: :skipped)
+  sum = site.plus_independent(log_by_hour([(8, 9, 50.0)]), gaps: :skipped)
   expect rows(sum) == [(hours(8, 9), "60.41")]
   expect printed(sum.equivalent()) == "60.41"
 }
 
 test "a background that runs longer adds no silent time to its total" {
-  total = hourly([(8, 12, 60.0)])
-  background = hourly([(7, 13, 50.0)])
+  total = log_by_hour([(8, 12, 60.0)])
+  background = log_by_hour([(7, 13, 50.0)])
   source = total.minus_background(background, gaps: :silent)
   expect rows(source) == [(hours(8, 12), "59.54")]
   expect printed(source.equivalent()) == "59.54"
-  expect hourly([]).minus_background(background, gaps: :silent) == hourly([])
+  expect log_by_hour([]).minus_background(background, gaps: :silent) == log_by_hour([])
   expect rows(total.plus_independent(background, gaps: :silent))
     == [(hours(7, 8), "50.00"), (hours(8, 12), "60.41"), (hours(12, 13), "50.00")]
 }
 
 test "a hole in a total is still a gap once its background is removed" {
-  total = hourly([(8, 10, 60.0), (11, 13, 60.0)])
-  background = hourly([(7, 12, 50.0)])
+  total = log_by_hour([(8, 10, 60.0), (11, 13, 60.0)])
+  background = log_by_hour([(7, 12, 50.0)])
   expect total.minus_background(background) fails DifferentTimes { interval: hours(7, 8) }
 
   source = total.minus_background(background, gaps: :silent)

@@ -1,16 +1,14 @@
 // Compares the sum and the difference of two logs with a plain model, which goes through them a
 // millisecond at a time.
 
-import levels { DifferentTimes, Gain, Interval, Level, LevelLog, Margin, Reference, TimeGaps }
-import levels { dbm, dbw }
-import ./helpers { plus_at_most, upper_end }
+import levels { DifferentTimes, Interval, Level, LevelLog, Reference, TimeGaps, dbm, dbw }
+import ./helpers { Heard, is_close, margin_of, upper_end }
 
 // The levels are close together, so that they fall on both sides of a margin.
 type Tenths = Int where 400 <= it <= 500
-type Heard = silence | exactly(Tenths) | at_most(Tenths) | from(Tenths)
 
 // What a log does in one millisecond. After a gap, there's no entry to go on.
-type Tick = gap | goes_on | starts(Heard)
+type Tick = gap | goes_on | starts(Heard, Tenths)
 type Ticks = List<(Tick, Tick)> where it.size <= 16
 
 type Hundredths = Int where 1 <= it <= 800
@@ -18,21 +16,12 @@ type Call = add | remove(margin: Hundredths)
 
 data Case { ticks: Ticks, is_second_in_dbw: Bool, gaps: TimeGaps }
 
-fn Heard.level(self) -> Level {
-  match self {
-    :silence => Level.silence(dbm)
-    :exactly(tenths) => Level(F64(tenths) / 10.0, dbm)
-    :at_most(tenths) => Level.at_most(F64(tenths) / 10.0, dbm)
-    :from(tenths) => plus_at_most(F64(tenths) / 10.0, F64(tenths) / 10.0, dbm)
-  }
-}
-
 fn log_from(ticks: [Tick], reference: Reference) -> LevelLog {
   var entries = List<(Interval, Level)>()
   for time, tick in ticks {
     match tick {
       :gap => {}
-      :starts(heard) => entries.push((Interval(time, time + 1), heard.level()))
+      :starts(heard, tenths) => entries.push((Interval(time, time + 1), heard.level(tenths, dbm)))
       :goes_on => if edit entries.last_where(entry => entry.0.end == time) is some(entry) {
         entry.0 = Interval(entry.0.start, time + 1)
       }
@@ -47,10 +36,6 @@ fn Case.logs(self) -> (LevelLog, LevelLog) {
     log_from(@ticks.map(pair => pair.0), dbm),
     log_from(@ticks.map(pair => pair.1), if @is_second_in_dbw { dbw } else { dbm }),
   )
-}
-
-fn margin_of(hundredths: Hundredths) -> Margin {
-  Margin.of(Gain.units(hundredths)) else panic("it's positive")
 }
 
 fn Call.on_levels(self, first: Level, second: Level) -> Level {
@@ -123,7 +108,7 @@ test "so they do for every way to lay out two logs in three milliseconds" {
   for code in 0..27 {
     ticks = List.filled_by(
       3,
-      at => [Tick.gap, :goes_on, :starts(:exactly(400 + 40 * at))][code / 3.pow(at) % 3],
+      at => [Tick.gap, :goes_on, :starts(:exactly, 400 + 40 * at)][code / 3.pow(at) % 3],
     )
     logs.push_unique(log_from(ticks, dbm))
   }
@@ -135,8 +120,6 @@ test "so they do for every way to lay out two logs in three milliseconds" {
     for second in logs { expect_like_model(call, first, second, gaps, 3) }
   }
 }
-
-fn is_close(one: F64, other: F64) -> Bool { one == other or one.is_near(other, 1e-12) }
 
 test "adding in either order gives the same times and the same quantities" (case: Case) {
   (first, second) = case.logs()
@@ -153,7 +136,7 @@ test "adding in either order gives the same times and the same quantities" (case
   for i, (_, one) in forward {
     other = backward[i].1.relative_to(dbm)
     expect one.is_upper_bound() == other.is_upper_bound()
-    expect is_close(one.lower_end(), other.lower_end())
-      and is_close(upper_end(one), upper_end(other))
+    expect is_close(one.lower_end(), other.lower_end(), 1e-12)
+      and is_close(upper_end(one), upper_end(other), 1e-12)
   }
 }

@@ -1,10 +1,5 @@
 import levels { Gain, Interval, InvalidNumber, Level, LevelLog, OutOfRange, Period, dba }
-import ./helpers { hour, hours, log_of, message_of }
-
-// Returns a log of levels in dB(A), each from one hour to another.
-fn log_by_hour(entries: [(Int, Int, F64)]) -> LevelLog {
-  LevelLog(entries.map(((from, to, decibels)) => (hours(from, to), Level(decibels, dba))), dba)
-}
+import ./helpers { hour, hours, log_by_hour, log_of, message_of }
 
 test "the evening and the night have penalties" {
   expect "{log_by_hour([(0, 24, 60.0)]).day_evening_night()}" == "66.40 {dba}"

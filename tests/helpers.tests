@@ -1,4 +1,4 @@
-import levels { Interval, Level, LevelLog, Reference, dba, spl }
+import levels { Gain, Interval, Level, LevelLog, Margin, Reference, dba, spl }
 
 // From -200 to 200 dB, in thousandths, so that most aren't whole hundredths.
 pub type Thousandths = Int where -200_000 <= it <= 200_000
@@ -22,6 +22,28 @@ pub fn upper_end(level: Level) -> F64 {
   }
 }
 
+// Unlike `is_near`, this takes two silences to be close.
+pub fn is_close(one: F64, other: F64, tolerance: F64) -> Bool {
+  one == other or one.is_near(other, tolerance)
+}
+
+// What a generated entry makes of its number. A bound that's `from` it reaches twice its power.
+pub type Heard = silence | exactly | at_most | from
+
+pub fn Heard.level(self, tenths: Int, reference: Reference) -> Level {
+  decibels = F64(tenths) / 10.0
+  match self {
+    :silence => Level.silence(reference)
+    :exactly => Level(decibels, reference)
+    :at_most => Level.at_most(decibels, reference)
+    :from => plus_at_most(decibels, decibels, reference)
+  }
+}
+
+pub fn margin_of(hundredths: Int) -> Margin {
+  Margin.of(Gain.units(hundredths)) else panic("a margin is positive")
+}
+
 pub fn message_of<T: Owned, E: Shown>(call: fn() -> T fails E) -> Text {
   _ = call() catch e { return "{e}" }
   panic("the call should have failed")
@@ -36,6 +58,11 @@ pub fn hours(from: Int, to: Int) -> Interval { Interval(from * hour, to * hour) 
 // Returns a log of durations and their levels in dB(A).
 pub fn log_of(entries: [(Int, F64)]) -> LevelLog {
   LevelLog.from_durations(entries.map(entry => (entry.0, Level(entry.1, dba))), dba)
+}
+
+// Returns a log of levels in dB(A), each from one hour to another.
+pub fn log_by_hour(entries: [(Int, Int, F64)]) -> LevelLog {
+  LevelLog(entries.map(((from, to, decibels)) => (hours(from, to), Level(decibels, dba))), dba)
 }
 
 pub fn workers_day() -> LevelLog {

@@ -1,15 +1,16 @@
 // Compares every answer from a log with a plain model, which has a number for each half hour.
 
 import levels { Gain, Interval, Level, LevelLog, Period, PeriodProblem, TimeGaps, TimeProblem, dba }
-import ./helpers { decibels_of_power, hour, plus_at_most, power_of, upper_end }
+import ./helpers { Heard, decibels_of_power, hour, is_close, power_of, upper_end }
 
 const slot = hour / 2
 
 // There are few levels, so that some are the same.
 type Tenths = Int where 400 <= it <= 430
-type Heard = nothing_logged | silence | exactly(Tenths) | at_most(Tenths) | from(Tenths)
 type Slots = Int where 1 <= it <= 30
-data Run { slots: Slots, heard: Heard }
+
+// Nothing is logged during a run that has no `heard`.
+data Run { slots: Slots, heard: Heard?, tenths: Tenths }
 type Runs = List<Run> where it.size <= 12
 
 type Hour = Int where 0 <= it <= 23
@@ -25,22 +26,13 @@ type Question =
 // The window is a first slot and a length, in which the slots are counted in threes.
 data Case { runs: Runs, window: (Hour, Slots)?, gaps: TimeGaps, question: Question }
 
-// A bound that's `from` a level reaches up to twice its power.
-fn Heard.level(self) -> Level? {
-  match self {
-    :nothing_logged => none
-    :silence => Level.silence(dba)
-    :exactly(tenths) => Level(F64(tenths) / 10.0, dba)
-    :at_most(tenths) => Level.at_most(F64(tenths) / 10.0, dba)
-    :from(tenths) => plus_at_most(F64(tenths) / 10.0, F64(tenths) / 10.0, dba)
-  }
-}
+fn Run.level(self) -> Level? { @heard.map(heard => heard.level(@tenths, dba)) }
 
 fn Case.entries(self) -> List<(Interval, Level)> {
   var entries = List<(Interval, Level)>(), start = 0
   for run in @runs {
     end = start + run.slots * slot
-    if run.heard.level() is some(level) { entries.push((Interval(start, end), level)) }
+    if run.level() is some(level) { entries.push((Interval(start, end), level)) }
     start = end
   }
 
@@ -84,11 +76,11 @@ data Counted { hour_of_day: Int, level: Level }
 
 // Returns each slot that counts, or none if a gap or the window is refused.
 fn Case.counted(self) -> List<Counted>? {
-  slots = @runs.flat_map(run => List.filled(run.slots, run.heard))
+  slots = @runs.flat_map(run => List.filled(run.slots, run))
   (first, end) = @window_slots()
     else (
-      try slots.find_where(heard => heard != :nothing_logged),
-      1 + try slots.find_last_where(heard => heard != :nothing_logged),
+      try slots.find_where(run => run.heard is not none),
+      1 + try slots.find_last_where(run => run.heard is not none),
     )
 
   needs_day = @question is :day_evening_night | :two_periods(_, _, _) and @gaps is not :skipped
@@ -96,7 +88,7 @@ fn Case.counted(self) -> List<Counted>? {
 
   var counted = List<Counted>()
   for at in first..end {
-    level = (slots.get(at) else :nothing_logged).level() else match @gaps {
+    level = slots.get(at)?.level() else match @gaps {
       :refused => return none
       :skipped => continue
       :silent => Level.silence(dba)
@@ -138,10 +130,6 @@ fn Question.plain_answer(self, counted: [Counted], value: pure fn(Level) -> F64)
   }
 }
 
-fn is_close(found: F64, expected: F64) -> Bool {
-  found == expected or found.is_near(expected, 1e-10)
-}
-
 test "each end of every answer agrees with the model, and so does each refusal" (case: Case) {
   counted = case.counted() else []
   expected = case.question.plain_answer(counted, level => upper_end(level))
@@ -151,7 +139,7 @@ test "each end of every answer agrees with the model, and so does each refusal" 
   found = answer else return
   upper = expected else return
   lower = case.question.plain_answer(counted, level => level.lower_end()) else panic("it answered")
-  expect is_close(upper_end(found), upper) and is_close(found.lower_end(), lower)
+  expect is_close(upper_end(found), upper, 1e-10) and is_close(found.lower_end(), lower, 1e-10)
   expect found.is_upper_bound()
     == (upper.is_finite() and counted.any(one => one.level.is_upper_bound()))
 }

@@ -2,7 +2,7 @@
 // knows nothing of ends, so it doesn't share a mistake in the rules for them.
 
 import levels { Gain, Level, NoNumber, dbv }
-import ./helpers { decibels_of_power, power_of, upper_end }
+import ./helpers { power_of, upper_end }
 
 // A source whose real level is from 0 to 63.75 dB. It may be given as a bound, which reaches some
 // tenths of a decibel above that, and either some tenths below it or down to silence.
@@ -22,11 +22,8 @@ fn Source.level(self) -> Level {
   match @given {
     :exactly => Level(@decibels(), dbv)
     :at_most(above) => Level.at_most(@decibels() + F64(above) / 10.0, dbv)
-    :between(below, above) => {
-      lower = @decibels() - F64(below) / 10.0
-      extra = power_of(@decibels() + F64(above) / 10.0) - power_of(lower)
-      Level(lower, dbv).plus_independent(Level.at_most(decibels_of_power(extra), dbv))
-    }
+    :between(below, above) =>
+      Level.between(@decibels() - F64(below) / 10.0, @decibels() + F64(above) / 10.0, dbv)
   }
 }
 
