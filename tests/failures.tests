@@ -86,7 +86,7 @@ test "whichever call refuses two references, what it says of them is true" {
         }
       }
 
-      // Which references an impedance does join is tested in references.tests.
+      // Which references an impedance does join is tested in conversions.tests.
       if refusal_of(() => found.across_impedance(50.0, to)) is some(message) {
         expect message == "no impedance converts a level in {from} to one in {to}"
       }

@@ -1,5 +1,6 @@
-import levels { Gain, Incompatible, Level, Reference, dba, dbc, dbm, dbu, dbv, dbw, spl }
-import ./helpers { plus_at_most }
+// Converting a level to another reference, directly or across an impedance.
+
+import levels { Incompatible, Level, Reference, dba, dbc, dbm, dbu, dbv, dbw, spl }
 
 test "the usual conversions" {
   expect Level(30.0, dbm).relative_to(dbw) == Level(0.0, dbw)
@@ -29,47 +30,6 @@ test "incompatible levels aren't converted or compared, even if they're silent" 
   expect other.relative_to(ours) fails Incompatible { .. }
   expect level.gain_over(other) fails Incompatible { .. }
   expect level.is_above(other) fails Incompatible { .. }
-}
-
-test "two levels differ by a gain" {
-  expect Level(0.0, dbw).gain_over(Level(-3.5, dbm)) == 33.5
-  expect Level(1.004, dbm).gain_over(Level(-0.004, dbm)) == 1.01
-  expect Level(0.0, dbm).gain_over(Level.silence(dbm)) fails :silence
-  expect Level.silence(dbm).gain_over(each(Level.silence(dbm), Level(0.0, dbm))) fails :silence
-  expect Level(0.0, dbm).gain_over(Level.at_most(-90.0, dbm)) fails :upper_bound
-}
-
-test "the gain that was applied can be read back" (thousandths: i32, hundredths: i32) {
-  level = Level(F64(thousandths) / 1000.0, spl)
-  expect level.apply(Gain.units(hundredths)).gain_over(level) == Gain.units(hundredths)
-}
-
-// The values that a level could have, of a few that are enough to tell every case apart.
-fn possible_values(level: Level) -> List<F64> {
-  match level.reading() {
-    :silence => [-F64.infinity()]
-    :known(decibels) => [decibels]
-    :at_most(decibels) => [level.lower_end(), decibels]
-  }
-}
-
-test "a comparison answers exactly when every possible value agrees" {
-  samples = [-F64.infinity(), 10.0, 10.001, 20.0].flat_map(
-    decibels => List.filled(1, Level(decibels, spl)) + [Level.at_most(decibels, spl)]
-  ) + [plus_at_most(10.0, 0.0), plus_at_most(10.001, 20.0), plus_at_most(20.0, 0.0)]
-  left = samples[each(0..11)]
-  right = samples[each(0..11)]
-  answers = possible_values(left).flat_map(a => possible_values(right).map(b => a > b))
-  if answers.has(true) and answers.has(false) {
-    expect left.is_above(right) fails :upper_bound
-  } else {
-    expect left.is_above(right) == answers[0]
-  }
-}
-
-test "a comparison converts the reference" {
-  expect Level(1.0, dbw).is_above(Level(30.0, dbm))
-  expect not Level(30.0, dbm).is_above(Level(0.0, dbw))
 }
 
 test "the usual conversions across an impedance" {
