@@ -35,18 +35,18 @@ pub fn weighted_mean(shares: [Share]) -> Magnitude fails OutOfRange {
     is_among(result, shares.map(share => share.magnitude))
   }
 
-  upper = mean_of_ends(shares, share => share.magnitude.ceiling()) else return :silence
+  upper = mean_of_ends(shares, share => share.magnitude.upper_end()) else return :silence
   if not has_bound(shares) { return :known(upper) }
-  :bound(mean_of_ends(shares, share => share.magnitude.floor()), upper)
+  :bound(mean_of_ends(shares, share => share.magnitude.lower_end()), upper)
 }
 
 // Returns the steady value that gives as much energy in `duration` as the shares do together.
 pub fn spread(shares: [Share], duration: Weight) -> Magnitude fails OutOfRange {
   claim if succeeds { is_of_their_kind(result, shares) }
 
-  upper = spread_ends(shares, share => share.magnitude.ceiling(), duration) else return :silence
+  upper = spread_ends(shares, share => share.magnitude.upper_end(), duration) else return :silence
   if not has_bound(shares) { return :known(upper) }
-  :bound(spread_ends(shares, share => share.magnitude.floor(), duration), upper)
+  :bound(spread_ends(shares, share => share.magnitude.lower_end(), duration), upper)
 }
 
 fn spread_ends(shares: [Share], end_of: pure fn(Share) -> Decibels?, duration: Weight) -> Decibels?
@@ -63,10 +63,10 @@ pub spec fn is_of_their_kind(value: Magnitude, shares: [Share]) -> Bool {
 
 // Whether each end of a mean is no higher than that end of some part, and no lower than another's.
 pub spec fn is_among(mean: Magnitude, parts: [Magnitude]) -> Bool {
-  parts.any(part => is_no_higher(mean.ceiling(), part.ceiling()))
-    and parts.any(part => is_no_higher(part.ceiling(), mean.ceiling()))
-    and parts.any(part => is_no_higher(mean.floor(), part.floor()))
-    and parts.any(part => is_no_higher(part.floor(), mean.floor()))
+  parts.any(part => is_no_higher(mean.upper_end(), part.upper_end()))
+    and parts.any(part => is_no_higher(part.upper_end(), mean.upper_end()))
+    and parts.any(part => is_no_higher(mean.lower_end(), part.lower_end()))
+    and parts.any(part => is_no_higher(part.lower_end(), mean.lower_end()))
 }
 
 // This goes both by the gap that a comparison uses, and by the numbers that a caller reads.

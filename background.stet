@@ -13,11 +13,11 @@ pub const default_margin: Margin = 3
 
 pub fn subtract(total: Magnitude, background: Magnitude, margin: Margin) -> Magnitude
     fails OutOfRange {
-  noise = background.ceiling() else return total
-  upper = total.ceiling() else return :silence
+  noise = background.upper_end() else return total
+  upper = total.upper_end() else return :silence
 
   // The source is never more than the total. It's least with the lowest total and the most noise.
-  lower = total.floor() else return :bound(none, upper)
+  lower = total.lower_end() else return :bound(none, upper)
   if not is_clear(lower, noise, margin) { return :bound(none, upper) }
   source = source_in(lower, noise)
   if total is :known(_) and background is :known(_) {

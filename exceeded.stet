@@ -14,9 +14,9 @@ pub fn exceeded(shares: [Share], percent: Percent) -> Magnitude {
   claim are_ends_exceeded(result, shares, percent)
   claim result is :silence or (result is :bound(_, _)) == has_bound(shares)
 
-  upper = exceeded_end(shares, percent, share => share.magnitude.ceiling()) else return :silence
+  upper = exceeded_end(shares, percent, share => share.magnitude.upper_end()) else return :silence
   if not has_bound(shares) { return :known(upper) }
-  :bound(exceeded_end(shares, percent, share => share.magnitude.floor()), upper)
+  :bound(exceeded_end(shares, percent, share => share.magnitude.lower_end()), upper)
 }
 
 // One end of a share. An end of none is silence.
@@ -85,9 +85,9 @@ fn rank_of(end: Decibels?) -> i128 {
 
 // If the upper end is silence, so is the lower.
 pub spec fn are_ends_exceeded(value: Magnitude, shares: [Share], percent: Int) -> Bool {
-  is_exceeded(value.ceiling(), shares, percent, share => share.magnitude.ceiling())
+  is_exceeded(value.upper_end(), shares, percent, share => share.magnitude.upper_end())
     and (value is :silence
-      or is_exceeded(value.floor(), shares, percent, share => share.magnitude.floor()))
+      or is_exceeded(value.lower_end(), shares, percent, share => share.magnitude.lower_end()))
 }
 
 // Whether this is the lowest of the shares' ends that at most `percent` of the weight is higher

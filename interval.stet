@@ -37,7 +37,7 @@ pub fn Interval.duration(self) -> Int { @end - @start }
 internal spec fn Interval.holds(self, time: Int) -> Bool { @start <= time < @end }
 
 // Returns the part of this interval that's between two times, or none if no part is.
-internal fn Interval.between(self, from: Int, to: Int) -> Interval? {
+internal fn Interval.clipped(self, from: Int, to: Int) -> Interval? {
   start = max(@start, from)
   end = min(@end, to)
   if start < end { Interval { start, end } } else { none }

@@ -65,7 +65,7 @@ pub fn Level.at_most(decibels: F64, take reference: Reference) -> Level
   claim if succeeds { result.lower_end() == -F64.infinity() }
 
   level = Level(decibels, reference)
-  Level { ..level, magnitude: level.magnitude.as_bound() }
+  Level { ..level, magnitude: level.magnitude.without_lower_end() }
 }
 
 // Makes a bound from its two ends, such as those that `lower_end` and `reading` gave. It's a bound
@@ -82,8 +82,8 @@ pub fn Level.between(lower: F64, upper: F64, take reference: Reference) -> Level
 
   claim if succeeds {
     identical(result.reference, old reference)
-      and identical(result.magnitude.floor(), Level(lower, old reference).magnitude.floor())
-      and identical(result.magnitude.ceiling(), Level(upper, old reference).magnitude.ceiling())
+      and identical(result.magnitude.lower_end(), Level(lower, old reference).magnitude.lower_end())
+      and identical(result.magnitude.upper_end(), Level(upper, old reference).magnitude.upper_end())
   }
 
   lowest = Level(lower, reference).magnitude
@@ -92,8 +92,8 @@ pub fn Level.between(lower: F64, upper: F64, take reference: Reference) -> Level
     fail InvalidNumber { what: "lower end for a bound up to {upper}", value: lower }
   }
 
-  top = highest.ceiling() else return Level.silence(reference)
-  Level { reference, magnitude: :bound(lowest.floor(), top) }
+  top = highest.upper_end() else return Level.silence(reference)
+  Level { reference, magnitude: :bound(lowest.lower_end(), top) }
 }
 
 // Makes a level from a power or an RMS amplitude, in the reference's unit. Zero is silence.
@@ -163,10 +163,11 @@ pub fn Level.linear(self) -> F64 fails NoNumber | OutOfRange {
 // Returns the level after a gain or a loss. The opposite gain gives back exactly this level.
 pub fn Level.apply(self, gain: Gain) -> Level fails OutOfRange {
   // Each end moves by just the gain's hundredths, unless that takes one beyond 10^13 dB.
-  claim succeeds == (has_room(@magnitude.floor(), gain) and has_room(@magnitude.ceiling(), gain))
+  claim succeeds
+    == (has_room(@magnitude.lower_end(), gain) and has_room(@magnitude.upper_end(), gain))
   claim if succeeds {
-    is_moved(@magnitude.floor(), gain, result.magnitude.floor())
-      and is_moved(@magnitude.ceiling(), gain, result.magnitude.ceiling())
+    is_moved(@magnitude.lower_end(), gain, result.magnitude.lower_end())
+      and is_moved(@magnitude.upper_end(), gain, result.magnitude.upper_end())
   }
 
   claim if succeeds {
@@ -269,7 +270,8 @@ pub fn Level.independent_sum(sources: [Level], take reference: Reference) -> Lev
 
   // No bound, however wide, takes away the lower end that another source gives the sum.
   claim if succeeds {
-    (result.magnitude.floor() is none) == sources.all(source => source.magnitude.floor() is none)
+    (result.magnitude.lower_end() is none)
+      == sources.all(source => source.magnitude.lower_end() is none)
   }
 
   Level { magnitude: power_sum(sources.map(source => source.magnitude_in(reference))), reference }

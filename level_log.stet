@@ -294,13 +294,13 @@ fn LevelLog.counted(self, chosen: Interval?, gaps: TimeGaps) -> List<Stretch> fa
       == any i in first..at { @stretches[i].magnitude is :bound(_, _) }
 
     stretch = @stretches[at]
-    inside = stretch.interval.between(window.start, window.end) else break
-    if window.between(reached, inside.start) is some(gap) { count_gap(edit counted, gap, gaps) }
+    inside = stretch.interval.clipped(window.start, window.end) else break
+    if window.clipped(reached, inside.start) is some(gap) { count_gap(edit counted, gap, gaps) }
     counted.push(Stretch { interval: inside, magnitude: stretch.magnitude })
     reached = inside.end
   }
 
-  if window.between(reached, window.end) is some(gap) { count_gap(edit counted, gap, gaps) }
+  if window.clipped(reached, window.end) is some(gap) { count_gap(edit counted, gap, gaps) }
   if counted.is_empty() { fail TimeProblem.no_time }
   counted
 }
@@ -458,7 +458,7 @@ fn LevelLog.combined(
 
     (own, own_cut) = @steady_from(reached)
     (theirs, their_cut) = other.steady_from(reached)
-    piece = all_time.between(reached, min(own_cut, their_cut)) else break
+    piece = all_time.clipped(reached, min(own_cut, their_cut)) else break
     reached = piece.end
     match (own, own_gaps, theirs, their_gaps) {
       // A gap that's skipped is crossed in one step, however many entries the other log has in it.
@@ -502,7 +502,7 @@ fn LevelLog.extended(self, piece: Interval, limit: Int) -> Interval {
   var whole = piece
   for stretch in @stretches {
     if stretch.interval.start > whole.end { break }
-    if stretch.interval.between(whole.end, limit) is some(more) { whole = whole.through(more) }
+    if stretch.interval.clipped(whole.end, limit) is some(more) { whole = whole.through(more) }
   }
 
   whole

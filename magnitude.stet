@@ -18,8 +18,8 @@ pub fn Magnitude.apply(self, gain: Gain) -> Magnitude fails OutOfRange {
 
 // Returns a bound from silence up to this one's upper end. Nothing is below silence, so silence
 // stays as it is.
-pub fn Magnitude.as_bound(self) -> Magnitude {
-  if @ceiling() is some(upper) { :bound(none, upper) } else { :silence }
+pub fn Magnitude.without_lower_end(self) -> Magnitude {
+  if @upper_end() is some(upper) { :bound(none, upper) } else { :silence }
 }
 
 pub fn Magnitude.shifted(self, offset: F64) -> Magnitude fails OutOfRange {
@@ -31,7 +31,7 @@ pub fn Magnitude.shifted(self, offset: F64) -> Magnitude fails OutOfRange {
 }
 
 // Returns the most that the value can be, or none for silence.
-pub fn Magnitude.ceiling(self) -> Decibels? {
+pub fn Magnitude.upper_end(self) -> Decibels? {
   match self {
     :silence => none
     :known(decibels) | :bound(_, decibels) => decibels
@@ -39,7 +39,7 @@ pub fn Magnitude.ceiling(self) -> Decibels? {
 }
 
 // Returns the least that the value can be, or none for silence.
-pub fn Magnitude.floor(self) -> Decibels? {
+pub fn Magnitude.lower_end(self) -> Decibels? {
   match self {
     :silence => none
     :known(decibels) => decibels
@@ -49,8 +49,8 @@ pub fn Magnitude.floor(self) -> Decibels? {
 
 // Returns none if the answer depends on where a value lies between its ends.
 pub fn Magnitude.is_above(self, other: Magnitude) -> Bool? {
-  is_surely_above = exceeds(@floor(), other.ceiling())
-  may_be_above = exceeds(@ceiling(), other.floor())
+  is_surely_above = exceeds(@lower_end(), other.upper_end())
+  may_be_above = exceeds(@upper_end(), other.lower_end())
   if is_surely_above == may_be_above { is_surely_above } else { none }
 }
 
@@ -68,9 +68,9 @@ pub fn power_sum(parts: [Magnitude]) -> Magnitude fails OutOfRange {
       and (result is :bound(_, _)) == parts.any(part => part is :bound(_, _))
   }
 
-  upper = sum_of_ends(parts, part => part.ceiling()) else return :silence
+  upper = sum_of_ends(parts, part => part.upper_end()) else return :silence
   if not parts.any(part => part is :bound(_, _)) { return :known(upper) }
-  :bound(sum_of_ends(parts, part => part.floor()), upper)
+  :bound(sum_of_ends(parts, part => part.lower_end()), upper)
 }
 
 // Adds one end of each part by power, or returns none if those are all silence. Each power is taken

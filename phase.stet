@@ -46,19 +46,19 @@ pub fn amplitude_sum(parts: [Part]) -> Magnitude fails OutOfRange {
 
 // Takes the sources to be at their upper ends and in phase. They can't all be silent.
 fn greatest_sum(sources: [Magnitude]) -> Decibels fails OutOfRange {
-  waves = sources.filter_map(source => Wave { decibels: try source.ceiling(), degrees: 0.0 })
+  waves = sources.filter_map(source => Wave { decibels: try source.upper_end(), degrees: 0.0 })
   superpose(waves) else panic("waves that are all in phase don't cancel")
 }
 
 // Takes the highest lower end, and sets the other sources against it at their upper ends. Returns
 // none if they could cancel it.
 fn least_sum(sources: [Magnitude]) -> Decibels? fails OutOfRange {
-  top = try highest(sources, source => source.floor())
-  top_at = sources.find_where(source => source.floor() == top)
+  top = try highest(sources, source => source.lower_end())
+  top_at = sources.find_where(source => source.lower_end() == top)
   var left = math.ExactSum.new(), gross = 1.0
   left.add(1.0)
   for at, source in sources {
-    if at != top_at and source.ceiling() is some(decibels) {
+    if at != top_at and source.upper_end() is some(decibels) {
       // This may overflow to infinity, which rightly leaves nothing.
       amplitude = F64(10.0).pow(decibels.minus(top) / 20.0)
       left.add(-amplitude)
