@@ -2,7 +2,7 @@
 
 import math
 import ./decibels { Decibels }
-import ./magnitude { Magnitude, highest }
+import ./magnitude { Magnitude, Side, highest, lowest }
 import ./numbers { OutOfRange }
 
 pub data NothingToAverage {}
@@ -15,6 +15,16 @@ NothingToAverage is Shown {
 pub type Weight = Int where it > 0
 
 pub data Share { magnitude: Magnitude, weight: Weight }
+
+pub fn Share.end(self, side: Side) -> Decibels? {
+  // Code and claims both go through here, so they'd agree even if the sides were swapped.
+  claim identical(
+    result,
+    if side is :lower { @magnitude.lower_end() } else { @magnitude.upper_end() },
+  )
+
+  @magnitude.end(side)
+}
 
 // Averages by power, and gives a bound if any part is one. There has to be a part.
 pub fn power_mean(parts: [Magnitude]) -> Magnitude fails OutOfRange {
@@ -35,24 +45,19 @@ pub fn weighted_mean(shares: [Share]) -> Magnitude fails OutOfRange {
     is_among(result, shares.map(share => share.magnitude))
   }
 
-  upper = mean_of_ends(shares, share => share.magnitude.upper_end()) else return :silence
-  if not has_bound(shares) { return :known(upper) }
-  :bound(mean_of_ends(shares, share => share.magnitude.lower_end()), upper)
+  Magnitude.from_ends(() => has_bound(shares), side => mean_of_ends(shares, side))
 }
 
 // Returns the steady value that gives as much energy in `duration` as the shares do together.
 pub fn spread(shares: [Share], duration: Weight) -> Magnitude fails OutOfRange {
   claim if succeeds { is_of_their_kind(result, shares) }
 
-  upper = spread_ends(shares, share => share.magnitude.upper_end(), duration) else return :silence
-  if not has_bound(shares) { return :known(upper) }
-  :bound(spread_ends(shares, share => share.magnitude.lower_end(), duration), upper)
+  Magnitude.from_ends(() => has_bound(shares), side => spread_ends(shares, side, duration))
 }
 
-fn spread_ends(shares: [Share], end_of: pure fn(Share) -> Decibels?, duration: Weight) -> Decibels?
-    fails OutOfRange {
-  top = try highest(shares, end_of)
-  top.shifted(offset_from(top, shares, end_of, F64(duration)))
+inline fn spread_ends(shares: [Share], side: Side, duration: Weight) -> Decibels? fails OutOfRange {
+  top = try highest(shares, share => share.end(side))
+  top.shifted(offset_from(top, shares, side, F64(duration)))
 }
 
 // Whether a value is silence just if all the shares are, and a bound just if any is.
@@ -80,25 +85,24 @@ proof fn is_no_higher_than_itself(end: Decibels) { claim is_no_higher(end, end) 
 pub fn has_bound(shares: [Share]) -> Bool { shares.any(share => share.magnitude is :bound(_, _)) }
 
 // Averages one end of each share, or returns none if those are all silence.
-fn mean_of_ends(shares: [Share], end_of: pure fn(Share) -> Decibels?) -> Decibels?
-    fails OutOfRange {
+inline fn mean_of_ends(shares: [Share], side: Side) -> Decibels? fails OutOfRange {
   claim if succeeds {
-    (result is none) == shares.all(share => end_of(share) is none)
+    (result is none) == shares.all(share => share.end(side) is none)
   }
 
   claim if succeeds and not shares.is_empty() {
-    shares.any(share => is_no_higher(result, end_of(share)))
-      and shares.any(share => is_no_higher(end_of(share), result))
+    shares.any(share => is_no_higher(result, share.end(side)))
+      and shares.any(share => is_no_higher(share.end(side), result))
   }
 
-  top = try highest(shares, end_of)
-  mean = top.shifted(offset_from(top, shares, end_of, F64(total_weight(shares))))
+  top = try highest(shares, share => share.end(side))
+  mean = top.shifted(offset_from(top, shares, side, F64(total_weight(shares))))
 
   proof is_no_higher_than_itself(top)
 
   // If one end has nearly all the weight, rounding can carry the mean a hair past it.
   if is_over(mean, top) { return top }
-  bottom = lowest(shares, end_of) else return mean
+  bottom = lowest(shares, share => share.end(side)) else return mean
   proof is_no_higher_than_itself(bottom)
   if is_over(bottom, mean) { bottom } else { mean }
 }
@@ -112,15 +116,10 @@ fn is_over(one: Decibels, other: Decibels) -> Bool {
 // Returns the decibels from the highest end to the weighted sum of all the ends' powers over a
 // divisor. The sum is exact, so it doesn't matter how a weight is split up. Dividing comes before
 // the logarithm, so the mean of equal ends is just that end.
-fn offset_from(
-  top: Decibels,
-  shares: [Share],
-  end_of: pure fn(Share) -> Decibels?,
-  divisor: F64,
-) -> F64 {
+inline fn offset_from(top: Decibels, shares: [Share], side: Side, divisor: F64) -> F64 {
   var sum = math.ExactSum.new()
   for share in shares {
-    decibels = end_of(share) else continue
+    decibels = share.end(side) else continue
     sum.add_product(F64(share.weight), F64(10.0).pow(decibels.minus(top) / 10.0))
   }
 
@@ -128,23 +127,3 @@ fn offset_from(
 }
 
 pub fn total_weight(shares: [Share]) -> i128 { shares.sum(share => i128(share.weight)) }
-
-// Returns the lowest of one end of each share, or none if that's silence or there are no shares.
-fn lowest(shares: [Share], end_of: pure fn(Share) -> Decibels?) -> Decibels? {
-  claim shares.is_empty() or shares.any(share => identical(end_of(share), result))
-
-  var bottom: Decibels? = none
-  for at, share in shares {
-    invariant if bottom is none {
-      at == 0
-    } else {
-      shares.any(one => identical(end_of(one), bottom))
-    }
-
-    decibels = try end_of(share)
-    if bottom is some(so_far) and decibels.minus(so_far) >= 0.0 { continue }
-    bottom = decibels
-  }
-
-  bottom
-}

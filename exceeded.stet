@@ -2,7 +2,7 @@
 
 import ./average { Share, Weight, has_bound, total_weight }
 import ./decibels { Decibels }
-import ./magnitude { Magnitude }
+import ./magnitude { Magnitude, Side }
 
 pub type Percent = Int where 0 <= it <= 100
 
@@ -14,26 +14,20 @@ pub fn exceeded(shares: [Share], percent: Percent) -> Magnitude {
   claim are_ends_exceeded(result, shares, percent)
   claim result is :silence or (result is :bound(_, _)) == has_bound(shares)
 
-  upper = exceeded_end(shares, percent, share => share.magnitude.upper_end()) else return :silence
-  if not has_bound(shares) { return :known(upper) }
-  :bound(exceeded_end(shares, percent, share => share.magnitude.lower_end()), upper)
+  Magnitude.from_ends(() => has_bound(shares), side => exceeded_end(shares, percent, side))
 }
 
 // One end of a share. An end of none is silence.
 data Ranked { end: Decibels?, rank: i128, weight: Weight }
 
-fn exceeded_end(
-  shares: [Share],
-  percent: Percent,
-  end_of: pure fn(Share) -> Decibels?,
-) -> Decibels? {
+inline fn exceeded_end(shares: [Share], percent: Percent, side: Side) -> Decibels? {
   require not shares.is_empty()
 
-  claim is_exceeded(result, shares, percent, end_of)
+  claim is_exceeded(result, shares, percent, side)
 
   var ranked = shares.map(share => Ranked {
-    end: end_of(share),
-    rank: rank_of(end_of(share)),
+    end: share.end(side),
+    rank: rank_of(share.end(side)),
     weight: share.weight,
   })
 
@@ -54,20 +48,21 @@ fn exceeded_end(
 
   proof weight_over_is_at_most_passed(ranked, at)
   prove every share in shares {
-    if rank_of(end_of(share)) < ranked[at].rank {
-      ranked_weight_over(ranked, rank_of(end_of(share))) >= passed + ranked[at].weight
+    if rank_of(share.end(side)) < ranked[at].rank {
+      ranked_weight_over(ranked, rank_of(share.end(side))) >= passed + ranked[at].weight
     }
   } by {
-    if rank_of(end_of(share)) < ranked[at].rank {
-      weight_over_lower(ranked, at, rank_of(end_of(share)))
+    if rank_of(share.end(side)) < ranked[at].rank {
+      weight_over_lower(ranked, at, rank_of(share.end(side)))
     }
   }
 
   prove every share in shares {
-    weight_over(end_of(share), shares, end_of) == ranked_weight_over(ranked, rank_of(end_of(share)))
+    weight_over(share.end(side), shares, side)
+      == ranked_weight_over(ranked, rank_of(share.end(side)))
   } by {
-    sorting_keeps_weight_over(unsorted, ranked, rank_of(end_of(share)))
-    ranking_keeps_weight_over(shares, unsorted, end_of(share), end_of)
+    sorting_keeps_weight_over(unsorted, ranked, rank_of(share.end(side)))
+    ranking_keeps_weight_over(shares, unsorted, share.end(side), side)
   }
 
   ranked[at].end
@@ -85,31 +80,25 @@ fn rank_of(end: Decibels?) -> i128 {
 
 // If the upper end is silence, so is the lower.
 pub spec fn are_ends_exceeded(value: Magnitude, shares: [Share], percent: Int) -> Bool {
-  is_exceeded(value.upper_end(), shares, percent, share => share.magnitude.upper_end())
-    and (value is :silence
-      or is_exceeded(value.lower_end(), shares, percent, share => share.magnitude.lower_end()))
+  is_exceeded(value.upper_end(), shares, percent, :upper)
+    and (value is :silence or is_exceeded(value.lower_end(), shares, percent, :lower))
 }
 
 // Whether this is the lowest of the shares' ends that at most `percent` of the weight is higher
 // than.
-spec fn is_exceeded(
-  end: Decibels?,
-  shares: [Share],
-  percent: Int,
-  end_of: pure fn(Share) -> Decibels?,
-) -> Bool {
+spec fn is_exceeded(end: Decibels?, shares: [Share], percent: Int, side: Side) -> Bool {
   allowed = percent * shares.sum(share => share.weight)
-  shares.any(share => identical(end_of(share), end))
-    and 100 * weight_over(end, shares, end_of) <= allowed
+  shares.any(share => identical(share.end(side), end))
+    and 100 * weight_over(end, shares, side) <= allowed
     and every share in shares {
-      if rank_of(end_of(share)) < rank_of(end) {
-        100 * weight_over(end_of(share), shares, end_of) > allowed
+      if rank_of(share.end(side)) < rank_of(end) {
+        100 * weight_over(share.end(side), shares, side) > allowed
       }
     }
 }
 
-spec fn weight_over(end: Decibels?, shares: [Share], end_of: pure fn(Share) -> Decibels?) -> Int {
-  shares.sum(share => if rank_of(end_of(share)) > rank_of(end) { share.weight } else { 0 })
+spec fn weight_over(end: Decibels?, shares: [Share], side: Side) -> Int {
+  shares.sum(share => if rank_of(share.end(side)) > rank_of(end) { share.weight } else { 0 })
 }
 
 spec fn ranked_weight_over(ranked: [Ranked], rank: Int) -> Int {
@@ -138,21 +127,16 @@ proof fn sorting_keeps_weight_over(unsorted: [Ranked], sorted: [Ranked], rank: I
   claim ranked_weight_over(sorted, rank) == ranked_weight_over(unsorted, rank)
 }
 
-proof fn ranking_keeps_weight_over(
-  shares: [Share],
-  ranked: [Ranked],
-  end: Decibels?,
-  end_of: pure fn(Share) -> Decibels?,
-) {
+proof fn ranking_keeps_weight_over(shares: [Share], ranked: [Ranked], end: Decibels?, side: Side) {
   require ranked.size == shares.size
   require every i, share in shares {
-    ranked[i].rank == rank_of(end_of(share)) and ranked[i].weight == share.weight
+    ranked[i].rank == rank_of(share.end(side)) and ranked[i].weight == share.weight
   }
 
-  claim weight_over(end, shares, end_of) == ranked_weight_over(ranked, rank_of(end))
+  claim weight_over(end, shares, side) == ranked_weight_over(ranked, rank_of(end))
 
   last = shares.size - 1
   if last >= 0 {
-    ranking_keeps_weight_over(shares[..last], ranked[..last], end, end_of)
+    ranking_keeps_weight_over(shares[..last], ranked[..last], end, side)
   }
 }

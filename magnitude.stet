@@ -8,6 +8,20 @@ import ./numbers { OutOfRange }
 // A bound stands for some value between its two ends. A lower end of none is silence.
 pub type Magnitude = silence | known(Decibels) | bound(lower: Decibels?, upper: Decibels)
 
+// One of a value's two ends. A known value or silence is both of its own ends.
+pub type Side = lower | upper
+
+// Makes a value from a way to work out either end, where an end of none is silence. It only asks
+// for what it needs, since each question is a pass over all of the caller's inputs. The functions
+// that work out an end are `inline` too, because testing the side for every input is 10% slower.
+pub inline fn Magnitude.from_ends<E>(
+  is_bound: pure fn() -> Bool,
+  end_on: pure fn(Side) -> Decibels? fails E,
+) -> Magnitude fails E {
+  upper = end_on(:upper) else return :silence
+  if is_bound() { :bound(end_on(:lower), upper) } else { :known(upper) }
+}
+
 pub fn Magnitude.apply(self, gain: Gain) -> Magnitude fails OutOfRange {
   match self {
     :silence => :silence
@@ -47,6 +61,13 @@ pub fn Magnitude.lower_end(self) -> Decibels? {
   }
 }
 
+pub fn Magnitude.end(self, side: Side) -> Decibels? {
+  match side {
+    :lower => @lower_end()
+    :upper => @upper_end()
+  }
+}
+
 // Returns none if the answer depends on where a value lies between its ends.
 pub fn Magnitude.is_above(self, other: Magnitude) -> Bool? {
   is_surely_above = exceeds(@lower_end(), other.upper_end())
@@ -68,20 +89,20 @@ pub fn power_sum(parts: [Magnitude]) -> Magnitude fails OutOfRange {
       and (result is :bound(_, _)) == parts.any(part => part is :bound(_, _))
   }
 
-  upper = sum_of_ends(parts, part => part.upper_end()) else return :silence
-  if not parts.any(part => part is :bound(_, _)) { return :known(upper) }
-  :bound(sum_of_ends(parts, part => part.lower_end()), upper)
+  Magnitude.from_ends(
+    () => parts.any(part => part is :bound(_, _)),
+    side => sum_of_ends(parts, side),
+  )
 }
 
 // Adds one end of each part by power, or returns none if those are all silence. Each power is taken
 // as a fraction of the highest, so none can overflow, and their sum is exact, so their order
 // doesn't matter.
-fn sum_of_ends(parts: [Magnitude], end_of: pure fn(Magnitude) -> Decibels?) -> Decibels?
-    fails OutOfRange {
-  top = try highest(parts, end_of)
+inline fn sum_of_ends(parts: [Magnitude], side: Side) -> Decibels? fails OutOfRange {
+  top = try highest(parts, part => part.end(side))
   var power = math.ExactSum.new()
   for part in parts {
-    if end_of(part) is some(decibels) { power.add(F64(10.0).pow(decibels.minus(top) / 10.0)) }
+    if part.end(side) is some(decibels) { power.add(F64(10.0).pow(decibels.minus(top) / 10.0)) }
   }
 
   top.shifted(in_decibels(power))
@@ -100,6 +121,26 @@ pub fn highest<Part>(parts: [Part], end_of: pure fn(Part) -> Decibels?) -> Decib
   }
 
   top
+}
+
+// Returns the lowest of one end of each part, or none if that's silence or there are no parts.
+pub fn lowest<Part>(parts: [Part], end_of: pure fn(Part) -> Decibels?) -> Decibels? {
+  claim parts.is_empty() or parts.any(part => identical(end_of(part), result))
+
+  var bottom: Decibels? = none
+  for at, part in parts {
+    invariant if bottom is none {
+      at == 0
+    } else {
+      parts.any(one => identical(end_of(one), bottom))
+    }
+
+    decibels = try end_of(part)
+    if bottom is some(so_far) and decibels.minus(so_far) >= 0.0 { continue }
+    bottom = decibels
+  }
+
+  bottom
 }
 
 // Converts a positive ratio of powers, along with the part that a float would round off. That can
