@@ -12,12 +12,17 @@ pub fn LevelLog.plus_independent(self, other: LevelLog, gaps: TimeGaps = :refuse
   claim if fails DifferentTimes(_) { gaps is :refused and not @has_same_times(other) }
   claim if fails OutOfRange(_) {
     any time: Int {
-      @should_combine(other, time, gaps, gaps)
+      @is_in_sum(other, time, gaps)
         and not (@level_at(time).plus_independent(other.level_at(time)) succeeds)
     }
   }
 
-  claim if succeeds { result.is_laid_out_from(self, other, gaps, gaps) }
+  claim if succeeds {
+    result.is_cut_from_both(self, other) and every time: Int {
+      covers(result.stretches, time) == @is_in_sum(other, time, gaps)
+    }
+  }
+
   claim if succeeds {
     every stretch in result.stretches {
       every time in stretch.interval.start..stretch.interval.end {
@@ -39,7 +44,13 @@ pub fn LevelLog.plus_independent(self, other: LevelLog, gaps: TimeGaps = :refuse
     }
   }
 
-  @combined(other, gaps, gaps, (own, theirs) => power_sum([own, theirs]))
+  kept: KeptTime = match gaps {
+    :refused => :same_in_both
+    :skipped => :in_both
+    :silent => :in_either
+  }
+
+  @combined(other, kept, (own, theirs) => power_sum([own, theirs]))
 }
 
 // Does what `Level.minus_background` does at each moment, so just some entries may become bounds.
@@ -56,12 +67,17 @@ pub fn LevelLog.minus_background(
   claim if fails DifferentTimes(_) { gaps is :refused and not @has_same_times(background) }
   claim if fails OutOfRange(_) {
     any time: Int {
-      @should_combine(background, time, :skipped, gaps)
+      @is_in_difference(background, time, gaps)
         and not (@level_at(time).minus_background(background.level_at(time), margin) succeeds)
     }
   }
 
-  claim if succeeds { result.is_laid_out_from(self, background, :skipped, gaps) }
+  claim if succeeds {
+    result.is_cut_from_both(self, background) and every time: Int {
+      covers(result.stretches, time) == @is_in_difference(background, time, gaps)
+    }
+  }
+
   claim if succeeds {
     every stretch in result.stretches {
       every time in stretch.interval.start..stretch.interval.end {
@@ -87,35 +103,48 @@ pub fn LevelLog.minus_background(
     }
   }
 
-  total_gaps: TimeGaps = if gaps is :silent { :skipped } else { gaps }
-  @combined(background, total_gaps, gaps, (total, noise) => subtract(total, noise, margin))
+  kept: KeptTime = match gaps {
+    :refused => :same_in_both
+    :skipped => :in_both
+    :silent => :in_first
+  }
+
+  @combined(background, kept, (total, noise) => subtract(total, noise, margin))
 }
 
-// Cuts time wherever an entry of either log starts or ends, and combines their values in each
-// piece. `own_gaps` says what to do with time that just this log lacks, and `their_gaps` with time
-// that just the other does.
+// The time that a combined log has. A log that lacks some of that time is taken for silence then.
+type KeptTime =
+  // Any time that's in just one of the logs is refused.
+  | same_in_both
+  | in_both
+  | in_either
+  | in_first
+
+// Cuts time wherever an entry of either log starts or ends, and combines their values in each piece
+// that's kept.
 fn LevelLog.combined(
   self,
   other: LevelLog,
-  own_gaps: TimeGaps,
-  their_gaps: TimeGaps,
+  kept: KeptTime,
   combine: pure fn(Magnitude, Magnitude) -> Magnitude fails OutOfRange,
 ) -> LevelLog fails DifferentTimes | Incompatible | OutOfRange {
   claim (fails Incompatible) == not @reference.is_compatible(other.reference)
-  claim if any time: Int { @should_refuse(other, time, own_gaps, their_gaps) } { fails }
-  claim if fails DifferentTimes(_) {
-    any time: Int { @should_refuse(other, time, own_gaps, their_gaps) }
-  }
-
+  claim if kept is :same_in_both and not @has_same_times(other) { fails }
+  claim if fails DifferentTimes(_) { kept is :same_in_both and not @has_same_times(other) }
   claim if fails OutOfRange(_) {
     any time: Int {
-      @should_combine(other, time, own_gaps, their_gaps)
+      @should_keep(other, time, kept)
         and not (other.level_at(time).magnitude_in(@reference) returns second
           and combine(@magnitude_at(time), second) succeeds)
     }
   }
 
-  claim if succeeds { result.is_laid_out_from(self, other, own_gaps, their_gaps) }
+  claim if succeeds {
+    result.is_cut_from_both(self, other) and every time: Int {
+      covers(result.stretches, time) == @should_keep(other, time, kept)
+    }
+  }
+
   claim if succeeds {
     every stretch in result.stretches {
       every time in stretch.interval.start..stretch.interval.end {
@@ -137,11 +166,12 @@ fn LevelLog.combined(
       or other.is_cut_at(reached)
     invariant are_apart(stretches) and stretches.all(stretch => stretch.interval.end <= reached)
     invariant every time: Int {
-      covers(stretches, time)
-        == (time < reached and @should_combine(other, time, own_gaps, their_gaps))
+      covers(stretches, time) == (time < reached and @should_keep(other, time, kept))
     }
 
-    invariant every time in 0..reached { not @should_refuse(other, time, own_gaps, their_gaps) }
+    invariant if kept is :same_in_both {
+      every time in 0..reached { covers(@stretches, time) == covers(other.stretches, time) }
+    }
 
     invariant stretches.all(stretch => @is_piece(other, stretch.interval))
 
@@ -149,14 +179,14 @@ fn LevelLog.combined(
     (theirs, their_cut) = other.steady_from(reached)
     piece = all_time.clipped(reached, min(own_cut, their_cut)) else break
     reached = piece.end
-    match (own, own_gaps, theirs, their_gaps) {
-      // A gap that's skipped is crossed in one step, however many entries the other log has in it.
-      (none, :skipped, _, _) => reached = own_cut
-      (_, _, none, :skipped) => reached = their_cut
-      (none, _, none, _) => {}
-      (none, :refused, _, _) => fail DifferentTimes { interval: other.extended(piece, own_cut) }
-      (_, _, none, :refused) => fail DifferentTimes { interval: @extended(piece, their_cut) }
-      (some(_), _, some(_), _) | (none, :silent, _, _) | (_, _, none, :silent) => {
+    match (own, theirs, kept) {
+      // A gap that's left out is crossed in one step, however many entries the other log has in it.
+      (none, _, :in_both | :in_first) => reached = own_cut
+      (_, none, :in_both) => reached = their_cut
+      (none, none, _) => {}
+      (none, _, :same_in_both) => fail DifferentTimes { interval: other.extended(piece, own_cut) }
+      (_, none, :same_in_both) => fail DifferentTimes { interval: @extended(piece, their_cut) }
+      (some(_), some(_), _) | (none, _, :in_either) | (_, none, :in_either | :in_first) => {
         magnitude = combine(own else :silence, (theirs else :silence).shifted(offset))
         stretches.push(Stretch { interval: piece, magnitude })
       }
@@ -229,31 +259,23 @@ spec fn LevelLog.has_same_times(self, other: LevelLog) -> Bool {
   every time: Int { covers(@stretches, time) == covers(other.stretches, time) }
 }
 
-spec fn LevelLog.should_combine(
-  self,
-  other: LevelLog,
-  time: Int,
-  own_gaps: TimeGaps,
-  their_gaps: TimeGaps,
-) -> Bool {
-  if covers(@stretches, time) {
-    covers(other.stretches, time) or their_gaps is :silent
+spec fn LevelLog.is_in_sum(self, other: LevelLog, time: Int, gaps: TimeGaps) -> Bool {
+  if gaps is :silent {
+    covers(@stretches, time) or covers(other.stretches, time)
   } else {
-    covers(other.stretches, time) and own_gaps is :silent
+    covers(@stretches, time) and covers(other.stretches, time)
   }
 }
 
-spec fn LevelLog.should_refuse(
-  self,
-  other: LevelLog,
-  time: Int,
-  own_gaps: TimeGaps,
-  their_gaps: TimeGaps,
-) -> Bool {
-  if covers(@stretches, time) {
-    not covers(other.stretches, time) and their_gaps is :refused
-  } else {
-    covers(other.stretches, time) and own_gaps is :refused
+spec fn LevelLog.is_in_difference(self, background: LevelLog, time: Int, gaps: TimeGaps) -> Bool {
+  covers(@stretches, time) and (gaps is :silent or covers(background.stretches, time))
+}
+
+spec fn LevelLog.should_keep(self, other: LevelLog, time: Int, kept: KeptTime) -> Bool {
+  match kept {
+    :same_in_both | :in_both => covers(@stretches, time) and covers(other.stretches, time)
+    :in_either => covers(@stretches, time) or covers(other.stretches, time)
+    :in_first => covers(@stretches, time)
   }
 }
 
@@ -266,16 +288,8 @@ spec fn LevelLog.is_piece(self, other: LevelLog, piece: Interval) -> Bool {
     }
 }
 
-spec fn LevelLog.is_laid_out_from(
-  self,
-  first: LevelLog,
-  second: LevelLog,
-  first_gaps: TimeGaps,
-  second_gaps: TimeGaps,
-) -> Bool {
+// Whether this log is in the first one's reference, and each of its entries is a piece of the two.
+spec fn LevelLog.is_cut_from_both(self, first: LevelLog, second: LevelLog) -> Bool {
   identical(@reference, first.reference)
     and @stretches.all(stretch => first.is_piece(second, stretch.interval))
-    and every time: Int {
-      covers(@stretches, time) == first.should_combine(second, time, first_gaps, second_gaps)
-    }
 }
