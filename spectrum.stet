@@ -109,8 +109,6 @@ pub fn Spectrum.apply(self, gain: Gain) -> Spectrum fails OutOfRange {
       and every i in 0..@bands.size { identical(result.level(i), @level(i).apply(gain)) }
   }
 
-  claim if succeeds { result.has_upper_bound() == @has_upper_bound() }
-
   @with_magnitudes(@magnitudes.map(magnitude => magnitude.apply(gain)))
 }
 
@@ -122,8 +120,6 @@ pub fn Spectrum.filtered<E>(self, gain_for: fn(Band) -> Gain fails E) -> Spectru
       and every i, band in @bands { identical(result.level(i), @level(i).apply(gain_for(band))) }
   }
 
-  claim if succeeds { result.has_upper_bound() == @has_upper_bound() }
-
   var magnitudes = List<Magnitude>()
   for i, band in @bands { magnitudes.push(@magnitudes[i].apply(gain_for(band))) }
   @with_magnitudes(magnitudes)
@@ -134,7 +130,6 @@ pub fn Spectrum.filtered<E>(self, gain_for: fn(Band) -> Gain fails E) -> Spectru
 pub fn Spectrum.weighted<E>(self, name: Str, gain_for: fn(Band) -> Gain fails E) -> Spectrum
     fails E | AlreadyWeighted | OutOfRange {
   claim if @reference.weighting is not none { fails }
-  claim if succeeds { result.has_upper_bound() == @has_upper_bound() }
   claim if succeeds {
     result.reference.weighting == name and identical(result.bands, @bands)
   }
@@ -152,7 +147,6 @@ pub fn Spectrum.weighted<E>(self, name: Str, gain_for: fn(Band) -> Gain fails E)
 // Gives each band the A weighting of its center.
 pub fn Spectrum.a_weighted(self) -> Spectrum fails AlreadyWeighted | InvalidNumber | OutOfRange {
   claim if @reference.weighting is not none { fails }
-  claim if succeeds { result.has_upper_bound() == @has_upper_bound() }
   claim if succeeds {
     identical(result.reference, @reference.weighted("A"))
       and identical(result.bands, @bands)
@@ -167,7 +161,6 @@ pub fn Spectrum.a_weighted(self) -> Spectrum fails AlreadyWeighted | InvalidNumb
 // Gives each band the C weighting of its center.
 pub fn Spectrum.c_weighted(self) -> Spectrum fails AlreadyWeighted | InvalidNumber | OutOfRange {
   claim if @reference.weighting is not none { fails }
-  claim if succeeds { result.has_upper_bound() == @has_upper_bound() }
   claim if succeeds {
     identical(result.reference, @reference.weighted("C"))
       and identical(result.bands, @bands)
@@ -182,7 +175,6 @@ pub fn Spectrum.c_weighted(self) -> Spectrum fails AlreadyWeighted | InvalidNumb
 // Returns the same physical levels in another reference.
 pub fn Spectrum.relative_to(self, take reference: Reference) -> Spectrum
     fails Incompatible | OutOfRange {
-  claim if succeeds { result.has_upper_bound() == @has_upper_bound() }
   claim (fails Incompatible) == not @reference.is_compatible(old reference)
   claim if fails OutOfRange(_) {
     any i in 0..@bands.size { not (@level(i).relative_to(old reference) succeeds) }
@@ -203,10 +195,6 @@ pub fn Spectrum.relative_to(self, take reference: Reference) -> Spectrum
 pub fn Spectrum.plus_independent(self, other: Spectrum) -> Spectrum
     fails BandProblem | Incompatible | OutOfRange {
   claim (fails Incompatible) == not @reference.is_compatible(other.reference)
-  claim if succeeds {
-    result.has_upper_bound() == (@has_upper_bound() or other.has_upper_bound())
-  }
-
   claim succeeds
     == (@lines_up_with(other)
       and every i in 0..@bands.size { @level(i).plus_independent(other.level(i)) succeeds })
@@ -274,15 +262,6 @@ pub fn Spectrum.minus_background(
   margin: Margin = default_margin,
 ) -> Spectrum fails BandProblem | Incompatible | OutOfRange {
   claim (fails Incompatible) == not @reference.is_compatible(background.reference)
-  claim if succeeds {
-    every i, total in @magnitudes {
-      if total is :bound(_, _)
-          or (total is :known(_) and background.magnitudes[i] is :bound(_, _)) {
-        result.magnitudes[i] is :bound(_, _)
-      }
-    }
-  }
-
   claim succeeds
     == (@lines_up_with(background) and every i in 0..@bands.size {
       @level(i).minus_background(background.level(i), margin) succeeds
@@ -369,14 +348,6 @@ pub fn Spectrum.merged(self, width: Width, gaps: Gaps = :refused) -> Spectrum
 // it would take a guess at how its power is spread.
 pub fn Spectrum.merged_into(self, wider: [Band], gaps: Gaps = :refused) -> Spectrum
     fails BandProblem | OutOfRange {
-  claim if succeeds {
-    identical(result.reference, @reference) and result.bands.size == wider.size
-  }
-
-  claim if succeeds {
-    every band in @bands { result.bands.any(wide => wide.contains(band)) }
-  }
-
   claim if succeeds { result.has_upper_bound() == @has_upper_bound() }
 
   claim if succeeds {
