@@ -8,6 +8,47 @@ import ./level { Level, NoNumber, Reading }
 import ./period { Period }
 import ./reference { Reference }
 
+// ---- What several subjects use ----
+
+// The ends of a bound, and the value that it really has.
+pub data Span { lower: F64, actual: F64, upper: F64 }
+  where -1000.0 <= lower <= actual <= upper <= 1000.0
+
+fn Span.bound(self, reference: Reference) -> Level { Level.between(@lower, @upper, reference) }
+
+// Returns a level's lower end, as a known level or silence.
+fn at_lowest(level: Level) -> Level {
+  :bound(lower, _) = level.magnitude else return level
+  Level.from_magnitude(if lower is some(end) { :known(end) } else { :silence }, level.reference)
+}
+
+fn at_highest(level: Level) -> Level {
+  :bound(_, bound) = level.magnitude else return level
+  Level.from_magnitude(:known(bound), level.reference)
+}
+
+// Returns the gap that the package finds between two of the caller's numbers.
+fn gap_between(high: F64, low: F64) -> F64 {
+  require high.abs() <= 1000.0, low.abs() <= 1000.0
+
+  claim succeeds and (result - (high - low)).abs() <= 8e-12
+
+  a = Decibels(high)
+  b = Decibels(low)
+  gap = a.minus(b)
+  proof errors_add(gap, a.value(), b.value(), high, low)
+  gap
+}
+
+proof fn errors_add(gap: F64, a: F64, b: F64, high: F64, low: F64) {
+  require high.abs() <= 1000.0, low.abs() <= 1000.0
+  require (a - high).abs() <= 1e-12, (b - low).abs() <= 1e-12, (gap - (a - b)).abs() <= 3e-12
+
+  claim (gap - (high - low)).abs() <= 8e-12
+}
+
+// ---- Gains ----
+
 pub proof fn gains_add_and_cancel(a: Gain, b: Gain) {
   claim (a + b).units == a.units + b.units
   claim a + b - b == a
@@ -29,44 +70,7 @@ pub fn apply_in_turn_and_at_once(level: Level, first: Gain, second: Gain) -> (Le
   (in_turn, level.apply(first.checked_add(second) else return none))
 }
 
-// Removing a known background gives the total as an upper bound if the gap between them is under
-// the margin by more than rounding, and a known level otherwise. That can only fail near the ends
-// of a level's range, or if the correction is outside the range that it's tested to be in.
-pub fn remove_known_background(total: Level, background: Level, margin: Margin) -> ProofOnly<Bool> {
-  claim succeeds and result
-
-  :known(both) = total.magnitude else return proof_only(true)
-  converted = background.magnitude_in(total.reference) catch _ { return proof_only(true) }
-  :known(noise) = converted else return proof_only(true)
-  gap = both.minus(noise)
-  is_clear = gap >= F64(margin) - 1e-9
-  source = total.minus_background(background, margin) catch _ {
-    is_ordinary = both.whole.abs() <= 9_000_000_000_000 and -27.0 <= correction(gap) <= 0.0
-    return proof_only(is_clear and not is_ordinary)
-  }
-
-  proof_only(
-    if is_clear {
-      source.magnitude is :known(_)
-    } else {
-      source.magnitude is :bound(none, bound) and identical(bound, both)
-    }
-  )
-}
-
-// If either is a bound, removing a background keeps the total's upper end. The lower end is the
-// least that's left of the total at its lowest, less the background at its highest.
-pub fn remove_with_bound(total: Level, background: Level, margin: Margin) -> ProofOnly<Bool> {
-  claim if succeeds { result }
-
-  if not total.is_upper_bound() and not background.is_upper_bound() { return proof_only(true) }
-  source = total.minus_background(background, margin)
-  least = at_lowest(total).minus_background(at_highest(background), margin)
-  proof_only(
-    identical(at_highest(source), at_highest(total))
-      and identical(at_lowest(source), at_lowest(least))
-  )
-}
+// ---- References ----
 
 // A new reference does to each end what it would do to a known level.
 pub fn convert_ends(level: Level, reference: Reference) -> ProofOnly<Bool> {
@@ -92,38 +96,9 @@ spec fn has_ends(level: Level, lowest: Level, highest: Level) -> Bool {
   identical(at_lowest(level), lowest) and identical(at_highest(level), highest)
 }
 
-// One known level is above another exactly when it's higher by more than a billionth of a decibel.
-pub fn compare_known_levels(level: Level, limit: Level) -> ProofOnly<Bool> {
-  claim if succeeds { result }
+// ---- Reading and rounding ----
 
-  :known(own) = level.magnitude else return proof_only(true)
-  :known(other) = limit.magnitude_in(level.reference) else return proof_only(true)
-  answer = level.is_above(limit) catch _ { return proof_only(false) }
-  proof_only(if own.minus(other) <= 1e-9 { not answer } else { answer })
-}
-
-// A comparison answers exactly when the best case and the worst case agree, and gives their answer.
-pub fn compare_best_and_worst(level: Level, limit: Level) -> Bool {
-  claim if succeeds { result }
-  claim never fails NoNumber
-
-  best = at_lowest(level).is_above(at_highest(limit))
-  worst = at_highest(level).is_above(at_lowest(limit))
-  answer = level.is_above(limit) catch _ { return best != worst }
-  answer == best and answer == worst
-}
-
-fn at_lowest(level: Level) -> Level {
-  :bound(lower, _) = level.magnitude else return level
-  Level.from_magnitude(if lower is some(end) { :known(end) } else { :silence }, level.reference)
-}
-
-fn at_highest(level: Level) -> Level {
-  :bound(_, bound) = level.magnitude else return level
-  Level.from_magnitude(:known(bound), level.reference)
-}
-
-// The laws above are about the numbers that levels hold. This ties those to what a caller reads.
+// A level or a bound reads back the number that it was made from.
 pub fn read_back(number: F64, reference: Reference) -> (F64, Reading, Reading) {
   require number.abs() <= 1000.0
 
@@ -175,8 +150,20 @@ pub fn round_lower_end(end: F64) -> Gain {
   Decibels(end).rounded_down()
 }
 
-// The next four laws start from the caller's own numbers, so they also cover working out the gap.
-// They too leave a little room for rounding.
+// ---- Comparisons ----
+
+// One known level is above another exactly when it's higher by more than a billionth of a decibel.
+pub fn compare_known_levels(level: Level, limit: Level) -> ProofOnly<Bool> {
+  claim if succeeds { result }
+
+  :known(own) = level.magnitude else return proof_only(true)
+  :known(other) = limit.magnitude_in(level.reference) else return proof_only(true)
+  answer = level.is_above(limit) catch _ { return proof_only(false) }
+  proof_only(if own.minus(other) <= 1e-9 { not answer } else { answer })
+}
+
+// The same goes for the caller's own numbers, give or take 1% of the billionth, so this also covers
+// working out the gap.
 pub fn compare_numbers(own: F64, limit: F64, reference: Reference) -> Bool {
   require own.abs() <= 1000.0, limit.abs() <= 1000.0
 
@@ -189,6 +176,17 @@ pub fn compare_numbers(own: F64, limit: F64, reference: Reference) -> Bool {
   answer = Level(own, reference).is_above(Level(limit, reference))
   prove answer == not (gap <= 1e-9)
   answer
+}
+
+// A comparison answers exactly when the best case and the worst case agree, and gives their answer.
+pub fn compare_best_and_worst(level: Level, limit: Level) -> Bool {
+  claim if succeeds { result }
+  claim never fails NoNumber
+
+  best = at_lowest(level).is_above(at_highest(limit))
+  worst = at_highest(level).is_above(at_lowest(limit))
+  answer = level.is_above(limit) catch _ { return best != worst }
+  answer == best and answer == worst
 }
 
 // Whatever a bounded level really is, any answer that a comparison gives for the bound is true of
@@ -223,12 +221,34 @@ pub fn compare_between_ends(own: Span, other: Span, reference: Reference) -> Boo
   own.bound(reference).is_above(other.bound(reference)) catch NoNumber(_) { return none }
 }
 
-// The ends of a bound, and the value that it really has.
-pub data Span { lower: F64, actual: F64, upper: F64 }
-  where -1000.0 <= lower <= actual <= upper <= 1000.0
+// ---- Backgrounds ----
 
-fn Span.bound(self, reference: Reference) -> Level { Level.between(@lower, @upper, reference) }
+// Removing a known background gives the total as an upper bound if the gap between them is under
+// the margin by more than rounding, and a known level otherwise. That can only fail near the ends
+// of a level's range, or if the correction is outside the range that it's tested to be in.
+pub fn remove_known_background(total: Level, background: Level, margin: Margin) -> ProofOnly<Bool> {
+  claim succeeds and result
 
+  :known(both) = total.magnitude else return proof_only(true)
+  converted = background.magnitude_in(total.reference) catch _ { return proof_only(true) }
+  :known(noise) = converted else return proof_only(true)
+  gap = both.minus(noise)
+  is_clear = gap >= F64(margin) - 1e-9
+  source = total.minus_background(background, margin) catch _ {
+    is_ordinary = both.whole.abs() <= 9_000_000_000_000 and -27.0 <= correction(gap) <= 0.0
+    return proof_only(is_clear and not is_ordinary)
+  }
+
+  proof_only(
+    if is_clear {
+      source.magnitude is :known(_)
+    } else {
+      source.magnitude is :bound(none, bound) and identical(bound, both)
+    }
+  )
+}
+
+// The margin goes by the caller's own numbers too, give or take 1% of a billionth of a decibel.
 pub fn remove_number(total: F64, noise: F64, margin: Margin, reference: Reference) -> Level {
   require total.abs() <= 1000.0, noise.abs() <= 1000.0, margin <= 1000
 
@@ -243,25 +263,6 @@ pub fn remove_number(total: F64, noise: F64, margin: Margin, reference: Referenc
   Level(total, reference).minus_background(Level(noise, reference), margin)
 }
 
-fn gap_between(high: F64, low: F64) -> F64 {
-  require high.abs() <= 1000.0, low.abs() <= 1000.0
-
-  claim succeeds and (result - (high - low)).abs() <= 8e-12
-
-  a = Decibels(high)
-  b = Decibels(low)
-  gap = a.minus(b)
-  proof errors_add(gap, a.value(), b.value(), high, low)
-  gap
-}
-
-proof fn errors_add(gap: F64, a: F64, b: F64, high: F64, low: F64) {
-  require high.abs() <= 1000.0, low.abs() <= 1000.0
-  require (a - high).abs() <= 1e-12, (b - low).abs() <= 1e-12, (gap - (a - b)).abs() <= 3e-12
-
-  claim (gap - (high - low)).abs() <= 8e-12
-}
-
 proof fn sides_of_margin(gap: F64, high: F64, low: F64, margin: F64) {
   require high.abs() <= 1000.0, low.abs() <= 1000.0, margin.abs() <= 1001.0
   require (gap - (high - low)).abs() <= 8e-12
@@ -269,6 +270,22 @@ proof fn sides_of_margin(gap: F64, high: F64, low: F64, margin: F64) {
   claim if high - low <= margin - 1.01e-9 { gap < margin - 1e-9 }
   claim if high - low >= margin - 0.99e-9 { gap >= margin - 1e-9 }
 }
+
+// If either is a bound, removing a background keeps the total's upper end. The lower end is the
+// least that's left of the total at its lowest, less the background at its highest.
+pub fn remove_with_bound(total: Level, background: Level, margin: Margin) -> ProofOnly<Bool> {
+  claim if succeeds { result }
+
+  if not total.is_upper_bound() and not background.is_upper_bound() { return proof_only(true) }
+  source = total.minus_background(background, margin)
+  least = at_lowest(total).minus_background(at_highest(background), margin)
+  proof_only(
+    identical(at_highest(source), at_highest(total))
+      and identical(at_lowest(source), at_lowest(least))
+  )
+}
+
+// ---- Periods ----
 
 // A millisecond is in a period exactly when its hour on the clock is, and cutting an interval loses
 // or gains none. Together these say that any interval's time in a period is counted right.
