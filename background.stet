@@ -39,7 +39,8 @@ fn source_in(total: Decibels, background: Decibels) -> Decibels fails OutOfRange
 
 // Returns what to add to a total to leave out a background that's `gap` decibels below it.
 pub fn correction(gap: F64) -> F64 {
-  // The least margin is a hundredth, where the source is about 26.4 dB below the total.
+  // The least margin is a hundredth, where the source is about 26.4 dB below the total. Both limits
+  // leave a little room beyond that, since a gap may fall just short of its margin.
   tested claim if gap >= 0.009 { -27.0 <= result <= 0.0 }
 
   // The source's share of the power is 1 - e^exponent. The first form keeps its digits when that's

@@ -110,6 +110,7 @@ fn number_at(width: Width, hertz: F64) -> i32 fails InvalidNumber | OutOfRange {
 
 // Everything that's rounded here comes from the logarithm of a positive float, or has three digits.
 fn nearest_int(value: F64) -> i32 {
+  // Floats reach about 324 decades from 1, and each decade has 80 steps.
   claim result.abs() <= 30_000
 
   i32(value.round().to_int(-30_000, 30_000) else panic("floats span under 30,000 steps from 1 Hz"))

@@ -19,6 +19,9 @@ Decibels is Equal
 
 pub fn Decibels.new(value: F64) -> Decibels fails OutOfRange {
   claim if value == 0.0 { succeeds and result.whole == 0 and result.rest == 0.0 }
+
+  // Floats round more as they grow, so claims about precision need a range. 1,000 dB is beyond any
+  // real level, and floats there are about 10^-13 apart. The 1001 leaves room for rounding.
   claim if value.abs() <= 1000.0 {
     succeeds and result.whole.abs() <= 1001 and (result.value() - value).abs() <= 1e-12
   }
@@ -51,6 +54,8 @@ pub fn Decibels.apply(self, gain: Gain) -> Decibels fails OutOfRange {
 // Adds a number that needn't be whole hundredths. If it is, nothing is rounded.
 pub fn Decibels.shifted(self, offset: F64) -> Decibels fails OutOfRange {
   claim if offset == 0.0 { succeeds and identical(result, self) }
+
+  // Any range that's well inside the limit of 10^13 would do, as the sum then can't leave it.
   claim if offset.abs() <= 1000.0 and @whole.abs() <= 9_000_000_000_000 { succeeds }
 
   step = Decibels(offset)
@@ -60,6 +65,7 @@ pub fn Decibels.shifted(self, offset: F64) -> Decibels fails OutOfRange {
 
 // Returns the difference. The whole parts are subtracted exactly, so 63.1 is just 3 above 60.1.
 pub fn Decibels.minus(self, other: Decibels) -> F64 {
+  // This is the range of the claim on `new`, with room for both numbers and their gap to round.
   claim if @whole.abs() <= 1001 and other.whole.abs() <= 1001 {
     (result - (@value() - other.value())).abs() <= 3e-12
   }

@@ -22,6 +22,7 @@ internal const all_time: Interval = Interval { start: 0, end: last_time }
 
 // Makes an interval from two times in milliseconds, each from 0 to 10^13.
 pub fn Interval.new(start: Int, end: Int) -> Interval fails InvalidNumber | TimeProblem {
+  // The limit is written out, so that a slip in `last_time` can't change this claim too.
   claim succeeds == (0 <= start < end <= 10_000_000_000_000)
   claim if succeeds { result.start == start and result.end == end }
 

@@ -179,6 +179,8 @@ pub fn Level.apply(self, gain: Gain) -> Level fails OutOfRange {
   Level { reference: @reference, magnitude: @magnitude.apply(gain) }
 }
 
+// Whether an end stays within 10^13 dB, which is 10^15 hundredths. The limit is written out, so
+// that a slip in the range of `Whole` can't change the claim too.
 spec fn has_room(end: Decibels?, gain: Gain) -> Bool {
   decibels = end else return true
   (decibels.whole.units + gain.units).abs() <= 1_000_000_000_000_000

@@ -29,9 +29,15 @@ LevelLog is Equal
 // A value that's steady through an interval.
 data Stretch { interval: Interval, magnitude: Magnitude }
 
-// What to do with time that has no entry, in a window or in one of two logs. Skipping it takes it
-// to be like the rest, and silence may understate it, so the caller has to ask for either.
-pub type TimeGaps = refused | skipped | silent
+// What to do with time that has no entry, in a window or in one of two logs. Skipping it or taking
+// it for silence can both mislead, so the caller has to ask for either.
+pub type TimeGaps =
+  | refused
+  // The time is left out. An average or the level exceeded is then of the rest, an exposure is the
+  // same as with silence, and a combined log lacks that time.
+  | skipped
+  // The time counts as silence. But a total is never taken for silence to remove a background.
+  | silent
 
 // Makes a log from intervals and their levels, in any order, and converts each to the reference.
 pub fn LevelLog.new(entries: [(Interval, Level)], take reference: Reference) -> LevelLog

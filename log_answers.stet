@@ -76,7 +76,7 @@ pub fn LevelLog.day_evening_night(
 
   spec start = @window(window).start
   prove if gaps is not :skipped {
-    every time in start..start + 86_400_000 { @should_count(time, window, gaps) }
+    every time in start..start + whole_day { @should_count(time, window, gaps) }
   }
 
   @as_level(mean)
@@ -244,10 +244,13 @@ spec fn LevelLog.should_count(self, time: Int, window: Interval?, gaps: TimeGaps
   @is_in_window(time, window) and (gaps is :silent or covers(@stretches, time))
 }
 
+// The milliseconds in 24 hours. Claims use this, so that a slip in `ms_per_day` can't change them.
+const whole_day = 86_400_000
+
 // Whether every moment of some 24 hours in a row counts.
 spec fn LevelLog.counts_whole_day(self, window: Interval?, gaps: TimeGaps) -> Bool {
   any start: Int {
-    every time in start..start + 86_400_000 { @should_count(time, window, gaps) }
+    every time in start..start + whole_day { @should_count(time, window, gaps) }
   }
 }
 

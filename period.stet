@@ -35,7 +35,11 @@ pub const day_evening_and_night: List<Period> = [
 ]
 
 // Returns how many hours of each day the period has.
-pub fn Period.hours(self) -> Int { (@to - @from - 1).floor_mod(24) + 1 }
+pub fn Period.hours(self) -> Int {
+  // The remainder goes round the clock, so 23 to 7 is 8 hours. Taking 1 off before it and adding 1
+  // after makes the answer 1 to 24 and not 0 to 23, so 7 to 7 is the whole day.
+  (@to - @from - 1).floor_mod(24) + 1
+}
 
 // Returns how many of an interval's milliseconds are in the period, over any number of days.
 internal fn Period.time_in(self, interval: Interval) -> Int {

@@ -1,4 +1,9 @@
 // Laws that take several calls to state. This file is only here for its proofs.
+//
+// The laws write out their numbers, so that a slip in one of the code's constants can't change them
+// too. 1e-9 is the billionth of a decibel within which two levels count as equal, and 3_600_000 is
+// an hour in milliseconds. Laws about a caller's own numbers keep to 1,000 dB either way, where
+// `Decibels.new` is exact to 1e-12. Their other small numbers allow for a few such errors together.
 
 import ./background { Margin, correction }
 import ./decibels { Decibels }
@@ -235,6 +240,7 @@ pub fn remove_known_background(total: Level, background: Level, margin: Margin) 
   gap = both.minus(noise)
   is_clear = gap >= F64(margin) - 1e-9
   source = total.minus_background(background, margin) catch _ {
+    // These are the ranges in the claims on `Decibels.shifted` and `correction`.
     is_ordinary = both.whole.abs() <= 9_000_000_000_000 and -27.0 <= correction(gap) <= 0.0
     return proof_only(is_clear and not is_ordinary)
   }
